@@ -1,0 +1,49 @@
+// Reads the teacher's list. Each exercise is a prompt after a question mark, and then its accepted
+// sentences, one on each line. Brackets mean nothing here.
+import unicode
+import ./old_quiz { Exercise }
+
+pub table Problem | message: Str {
+  no_prompt       | "this sentence isn't below a prompt; start each exercise with a ? line"
+  empty_prompt    | "the prompt is empty"
+  no_answers      | "the exercise has no answers"
+  carriage_return | "there's a carriage return inside the line"
+}
+
+pub data InvalidList { line_number: Int, problem: Problem }
+
+pub fn parse(list: Str) -> List<Exercise> {
+  lines = list.trim_prefix("\u{feff}").lines().map(line => unicode.trim(line))
+  var exercises = List<Exercise>()
+  for index, line in lines {
+    if problem_at(lines, index) is some(problem) {
+      fail InvalidList { line_number: index + 1, problem }
+    }
+
+    if is_prompt(line) {
+      exercises.push(Exercise { prompt: unicode.trim(line.trim_prefix("?")), answers: [] })
+    } else if is_answer(line) {
+      exercises[exercises.size - 1].answers.push(line)
+    }
+  }
+
+  exercises
+}
+
+fn is_prompt(line: Str) -> Bool { line.starts_with("?") }
+fn is_answer(line: Str) -> Bool { not line.is_empty() and not is_prompt(line) }
+
+fn problem_at(lines: [Str], index: Size) -> Problem? {
+  line = lines[index]
+  if line.has('\r') { return :carriage_return }
+  if line == "?" { return :empty_prompt }
+  if is_prompt(line) and not (lines.get(index + 1) is some(next) and is_answer(next)) {
+    return :no_answers
+  }
+
+  // A blank line ends an exercise. Otherwise a prompt whose question mark was forgotten would
+  // become an accepted answer of the exercise above it.
+  if is_answer(line) and (index == 0 or lines[index - 1].is_empty()) { return :no_prompt }
+
+  none
+}

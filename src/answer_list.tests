@@ -1,0 +1,35 @@
+import ./old_quiz { Exercise }
+
+test "each prompt gets the sentences below it" {
+  expect parse("? Hallo\nHello\nHi\n\n\n?Ja\nYes [sic]\n? Nein\nNo") == [
+    Exercise { prompt: "Hallo", answers: ["Hello", "Hi"] },
+    Exercise { prompt: "Ja", answers: ["Yes [sic]"] },
+    Exercise { prompt: "Nein", answers: ["No"] },
+  ]
+}
+
+test "a byte-order mark, CR LF and the spaces around a line are dropped, and nothing else" {
+  expect parse("\u{feff}? ¿Qué?\r\n \tWhat  now ?\u{a0}\r\n")
+    == [Exercise { prompt: "¿Qué?", answers: ["What  now ?"] }]
+}
+
+test "an empty list has no exercises" { expect parse(each("", "\n \n")).is_empty() }
+
+test "a mistake is reported with its line" {
+  expect parse("Hello") fails InvalidList { line_number: 1, problem: :no_prompt }
+  expect parse("? a\nb\n? \nc") fails InvalidList { line_number: 3, problem: :empty_prompt }
+  expect parse("? a\nb\rc") fails InvalidList { line_number: 2, problem: :carriage_return }
+  expect parse(each("? a", "? a\n? b\nc", "? a\n\nb")) fails InvalidList {
+    line_number: 1,
+    problem: :no_answers,
+  }
+}
+
+test "a prompt without its question mark doesn't become an answer" {
+  expect parse("? Ja\nYes\n\nNein\nNo") fails InvalidList { line_number: 4, problem: :no_prompt }
+}
+
+test "any text is read or refused" (lines: List<Text>) {
+  exercises = parse("? " + lines.join("\n")) catch InvalidList { .. } { return }
+  expect exercises.all(exercise => not exercise.prompt.is_empty() and exercise.answers.size > 0)
+}
