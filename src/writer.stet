@@ -1,0 +1,20 @@
+// The new writer. What it returns is a proposal until review.approve has passed it.
+import ./notation
+import ./old_quiz { Exercise }
+import ./review { Limits }
+
+pub type Unfit = answer_too_long(Text) | no_way_found
+
+pub fn write(exercise: Exercise, limits: Limits) -> Text {
+  answers = Set.of(exercise.answers)
+  for answer in answers {
+    // No line is shorter than a sentence that it accepts, so brackets can't help.
+    if notation.width(answer) > limits.max_width { fail Unfit.answer_too_long(answer) }
+  }
+
+  if answers.size > limits.max_lines { fail Unfit.no_way_found }
+
+  var text = "? {exercise.prompt}\n"
+  for answer in answers { text.add("{notation.escape(answer)}\n") }
+  text
+}
