@@ -1,0 +1,63 @@
+// Finds where two sentences differ, in whole words.
+import unicode
+
+// `can_cut[i]` says whether a bracket may stand before byte i, or at the end.
+pub type Sentence { pub readonly text: Text, can_cut: List<Bool> }
+  where can_cut.size == text.size + 1
+
+// One sentence becomes another when the bytes from `start` to `end` are replaced by `words`.
+pub data Variation { start: Size, end: Size, words: Text } where start <= end
+
+pub fn Sentence.new(text: Str) -> Sentence {
+  var can_cut = List.filled(text.size + 1, false), at = 0, follows_word = false
+  for grapheme in unicode.graphemes(text) {
+    is_word = grapheme.chars.any(is_word_character)
+    can_cut[at] = not (follows_word and is_word)
+    follows_word = is_word
+    at += grapheme.size
+  }
+
+  can_cut[text.size] = true
+  Sentence { text, can_cut }
+}
+
+// In a script that has no spaces we can't see where words end, so each character stands alone.
+fn is_word_character(character: Char) -> Bool {
+  if character is '\'' | '’' | '-' { return true }
+
+  (unicode.is_letter(character) or unicode.is_digit(character))
+    and unicode.script(character) is not :han | :hiragana | :katakana | :thai | :lao | :khmer
+      | :myanmar | :tibetan
+}
+
+// The shortest replacements that turn this sentence into `other`. There are two if the change can
+// slide, as in `a [big |]dog` and `a[ big|] dog`, since either may be the one that stays clear of
+// another pair of brackets.
+pub fn Sentence.variations(self, other: Sentence) -> List<Variation> {
+  shorter = min(@text.size, other.text.size)
+  head = @shared_head(other, shorter)
+  tail = @shared_tail(other, shorter)
+  if head + tail <= shorter { return [@variation(other, head, tail)] }
+
+  [
+    @variation(other, head, @shared_tail(other, shorter - head)),
+    @variation(other, @shared_head(other, shorter - tail), tail),
+  ]
+}
+
+fn Sentence.variation(self, other: Sentence, head: Size, tail: Size) -> Variation {
+  Variation { start: head, end: @text.size - tail, words: other.text[head..other.text.size - tail] }
+}
+
+// The size of the whole words that both sentences start with, up to `limit` bytes.
+fn Sentence.shared_head(self, other: Sentence, limit: Size) -> Size {
+  var size = min(@text.common_prefix(other.text).size, limit)
+  while not (@can_cut[size] and other.can_cut[size]) { size -= 1 }
+  size
+}
+
+fn Sentence.shared_tail(self, other: Sentence, limit: Size) -> Size {
+  var size = min(@text.common_suffix(other.text).size, limit)
+  while not (@can_cut[@text.size - size] and other.can_cut[other.text.size - size]) { size -= 1 }
+  size
+}

@@ -1,0 +1,33 @@
+fn shown(from: Str, to: Str) -> List<Text> {
+  Sentence(from).variations(Sentence(to)).map(change => {
+    "{from[..change.start]}[{from[change.start..change.end]}|{change.words}]{from[change.end..]}"
+  })
+}
+
+test "shared phrases and punctuation stay outside" {
+  expect shown("I see the dog.", "I can hear the dog.") == ["I [see|can hear] the dog."]
+  expect shown("Hello.", "Hello!") == ["Hello[.|!]"]
+}
+
+test "words aren't cut, even at an apostrophe, a hyphen or an accent" {
+  expect shown("the dog", "the dogs") == ["the [dog|dogs]"]
+  expect shown("I'm here", "I am here") == ["[I'm|I am] here"]
+  expect shown("un grand-père", "un beau-père") == ["un [grand-père|beau-père]"]
+  expect shown("le cafe\u{301}", "le cafe") == ["le [cafe\u{301}|cafe]"]
+}
+
+test "an optional word can take the space on either side" {
+  expect shown("a big dog", "a dog") == ["a [big |]dog", "a[ big|] dog"]
+}
+
+test "a script without spaces is cut between characters" {
+  expect shown("私は学生です", "僕は学生です") == ["[私|僕]は学生です"]
+}
+
+test "a variation always gives the other sentence" (start: Text, a: Text, b: Text, end: Text) {
+  from = start + a + end
+  to = start + b + end
+  for change in Sentence(from).variations(Sentence(to)) {
+    expect "{from[..change.start]}{change.words}{from[change.end..]}" == to
+  }
+}
