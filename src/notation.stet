@@ -17,6 +17,11 @@ pub fn width(text: Str) -> Int {
   text.char_count() + text.bytes.count(byte => special.has(byte))
 }
 
+pub fn choices(texts: [Text]) -> Text { "[{texts.map(text => escape(text)).join("|")}]" }
+
+pub fn choices_width(texts: [Text]) -> Int { 1 + texts.sum(text => width(text) + 1) }
+
+expect choices(["a|b", ""]) == `[a\|b|]` and choices_width(["a|b", ""]) == 7
 expect escape(`é [a|b] \`) == `é \[a\|b\] \\`
 
 test "the width is that of the escaped text" (text: Text) {

@@ -1,0 +1,172 @@
+// One answer line in the making. It starts as a single listed sentence, its seed, and takes in
+// variations of the seed as choices. Positions are bytes of the seed.
+import ./notation
+import ./variation { Variation }
+
+// A pair of brackets. One of its choices is the seed's own text from `start` to `end`.
+data Group { start: Size, end: Size, choices: List<Text> }
+
+// The groups are in order and don't overlap. `width` is that of the line once it's written.
+pub type Draft { seed: Text, groups: List<Group>, pub readonly width: Int }
+
+// A place for one more choice: a single group that replaces `groups[first..last]`. If that's no
+// groups, the choice is separate from all the others. If it's several, they become one, which is
+// how choices that depend on each other stay together.
+pub type Opening {
+  first: Size,
+  last: Size,
+  merged: Group?,             // the replaced groups, with their combinations spelled out
+  merged_width: Int,          // the line's width after that alone
+  room_start: Size,           // where the group before ends
+  room_end: Size,             // where the group after starts
+  heads: Frozen<List<Text>>,  // all that the line accepts before room_start
+  tails: Frozen<List<Text>>,  // and after room_end
+}
+
+pub fn Draft.new(seed: Str) -> Draft { Draft { seed, groups: [], width: notation.width(seed) } }
+
+// Every sentence that the line accepts, once.
+pub fn Draft.sentences(self) -> List<Text> { @expand(0, @groups, @seed.size) }
+
+// What the seed's text from `start` to `end` can become, given the groups inside it.
+fn Draft.expand(self, start: Size, groups: [Group], end: Size) -> List<Text> {
+  var texts: List<Text> = [""], at = start
+  for group in groups {
+    var longer = Set<Text>()
+    for text in texts {
+      for choice in group.choices { longer.put("{text}{@seed[at..group.start]}{choice}") }
+    }
+
+    texts = longer.into_list()
+    at = group.end
+  }
+
+  for edit text in texts { text.add(@seed[at..end]) }
+  texts
+}
+
+// Every opening that doesn't already make the line too wide.
+pub fn Draft.openings(self, max_width: Int) -> List<Opening> {
+  room_ends = @groups.map(group => group.start) + [@seed.size]
+  tails = List.filled_by(room_ends.size, last => {
+    Frozen.of(@expand(room_ends[last], @groups[last..], @seed.size))
+  })
+
+  var openings = List<Opening>()
+  for first in 0..=@groups.size {
+    room_start = if first == 0 { 0 } else { @groups[first - 1].end }
+    heads = Frozen.of(@expand(0, @groups[..first], room_start))
+    for last in first..=@groups.size {
+      merged = @merge(@groups[first..last])
+      merged_width = @width
+        + (merged.map(group => @group_width(group)) else 0)
+        - @groups[first..last].sum(group => @group_width(group))
+      if merged_width > max_width { break }
+
+      openings.push(Opening {
+        first,
+        last,
+        merged,
+        merged_width,
+        room_start,
+        room_end: room_ends[last],
+        heads,
+        tails: tails[last],
+      })
+    }
+  }
+
+  openings
+}
+
+fn Draft.merge(self, groups: [Group]) -> Group? {
+  start = (try groups.first()).start
+  end = (try groups.last()).end
+  Group { start, end, choices: @expand(start, groups, end) }
+}
+
+// How much wider the line is with this group than with just the seed's text there.
+fn Draft.group_width(self, group: Group) -> Int {
+  notation.choices_width(group.choices) - notation.width(@seed[group.start..group.end])
+}
+
+pub fn Opening.has_room_for(self, variation: Variation) -> Bool {
+  @room_start <= variation.start and variation.end <= @room_end
+}
+
+// The line's width after `add`, worked out without building anything.
+pub fn Draft.width_with(self, opening: Opening, variation: Variation) -> Int {
+  words = notation.width(variation.words)
+  group = opening.merged else return @width + words + "[|]".size
+
+  // The group grows to cover the variation, so the seed's text between them gets repeated.
+  start = min(group.start, variation.start)
+  end = max(group.end, variation.end)
+  group_padding = @padding_width(start, group.start, group.end, end)
+  words_padding = @padding_width(start, variation.start, variation.end, end)
+  opening.merged_width + (group.choices.size - 1) * group_padding + "|".size + words + words_padding
+}
+
+fn Draft.padding_width(self, start: Size, inner_start: Size, inner_end: Size, end: Size) -> Int {
+  notation.width(@seed[start..inner_start]) + notation.width(@seed[inner_end..end])
+}
+
+// The positions in `listed` of the sentences that `add` would bring in. It's none if any of those
+// combinations isn't listed, and then the choice mustn't be added there.
+pub fn Draft.combinations(
+  self,
+  opening: Opening,
+  variation: Variation,
+  listed: Set<Text>,
+) -> List<Int>? {
+  var positions = List<Int>(), sentence = ""
+  for head in opening.heads {
+    for tail in opening.tails {
+      sentence.clear()
+      sentence.add(head)
+      sentence.add(@seed[opening.room_start..variation.start])
+      sentence.add(variation.words)
+      sentence.add(@seed[variation.end..opening.room_end])
+      sentence.add(tail)
+      positions.push(try listed.position(sentence))
+    }
+  }
+
+  positions
+}
+
+pub fn Draft.add(edit self, opening: Opening, variation: Variation) {
+  require opening.has_room_for(variation)
+
+  group = opening.merged else Group {
+    start: variation.start,
+    end: variation.end,
+    choices: [@seed[variation.start..variation.end]],
+  }
+
+  start = min(group.start, variation.start)
+  end = max(group.end, variation.end)
+  var choices =
+    group.choices.map(choice => { "{@seed[start..group.start]}{choice}{@seed[group.end..end]}" })
+
+  choices.push("{@seed[start..variation.start]}{variation.words}{@seed[variation.end..end]}")
+  @width = @width_with(opening, variation)
+  @groups.remove_range(opening.first, opening.last)
+  @groups.insert(opening.first, Group { start, end, choices })
+}
+
+// Writes the line. Choices follow the order of the teacher's list, but an empty one comes last.
+pub fn Draft.written(self, listed: Set<Text>) -> Text {
+  var line = "", at = 0
+  for group in @groups {
+    choices = group.choices.sorted_by(choice => {
+      sentence = "{@seed[..group.start]}{choice}{@seed[group.end..]}"
+      (choice.is_empty(), listed.position(sentence) else panic("every combination is listed"))
+    })
+
+    line.add(notation.escape(@seed[at..group.start]) + notation.choices(choices))
+    at = group.end
+  }
+
+  line + notation.escape(@seed[at..])
+}

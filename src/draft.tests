@@ -1,0 +1,63 @@
+import ./old_quiz { OldQuiz }
+import ./variation { Sentence }
+
+// Each allowed way to make the draft accept `sentence` too.
+fn extensions(draft: Draft, sentence: Str, listed: Set<Text>) -> List<Draft> {
+  var drafts = List<Draft>()
+  for variation in Sentence(draft.seed).variations(Sentence(sentence)) {
+    for opening in draft.openings(1000) {
+      if not opening.has_room_for(variation) { continue }
+      if draft.combinations(opening, variation, listed) is none { continue }
+
+      var extended = copy draft
+      extended.add(opening, variation)
+      drafts.push(extended)
+    }
+  }
+
+  drafts
+}
+
+// Joins the first two sentences, and returns each way to add the third.
+fn third_added(sentences: [Text]) -> List<Text> {
+  listed = Set.of(sentences)
+  pair = extensions(Draft(sentences[0]), sentences[1], listed)[0]
+  extensions(pair, sentences[2], listed).map(draft => draft.written(listed))
+}
+
+test "choices may be separate if every combination is listed" {
+  expect third_added(["a dog", "a cat", "my dog", "my cat"])
+    == ["[a|my] [dog|cat]", "[a dog|a cat|my dog]"]
+}
+
+test "choices stay together if one combination is missing" {
+  expect third_added(["a dog", "a cat", "my dog"]) == ["[a dog|a cat|my dog]"]
+}
+
+table Word | text: Str {
+  a        | "a "
+  b        | "b "
+  bracket  | "[é"
+}
+
+type Words = List<Word> where it.size <= 4
+
+test "a draft knows its width and its sentences, and they're all listed" (
+  sentences: List<Words>,
+  picks: List<u8>,
+) {
+  listed = Set.of(sentences.map(words => words.map(word => word.text).join("") + "."))
+  if listed.is_empty() { return }
+
+  var draft = Draft(listed.key_at(0))
+  for index, pick in picks.first_items(listed.size - 1) {
+    if draft.sentences().has(listed.key_at(index + 1)) { continue }
+    options = extensions(draft, listed.key_at(index + 1), listed)
+    if options.size > 0 { draft = options[Int(pick) % options.size] }
+  }
+
+  line = draft.written(listed)
+  expect draft.width == line.char_count()
+  expect OldQuiz.read("? p\n{line}\n")[0].answers.sorted() == draft.sentences().sorted()
+  expect listed.has_all(Set.of(draft.sentences()))
+}
