@@ -34,36 +34,8 @@ pub fn Grower.grow(edit self, goal: Goal, edit rng: Rng) -> Line {
 
   var candidates = @candidates(goal.seed)
   loop {
-    candidates.retain(candidate => not is_accepted[candidate.answer])
     openings = draft.openings(@max_width)
-    var best: Move? = none, work = 0
-
-    // A line only gets wider and adds combinations, so what can't be added now is dropped for good.
-    candidates.retain(candidate => {
-      var is_possible = false
-      for index, opening in openings {
-        work += 1
-        if not opening.has_room_for(candidate.variation) { continue }
-        width = draft.width_with(opening, candidate.variation)
-        if width > @max_width { continue }
-        added = draft.combinations(opening, candidate.variation, @listed) else continue
-
-        is_possible = true
-        work += added.size
-        gained = added.filter(answer => not is_accepted[answer])
-        merit = @merit(goal, gained, width - draft.width) else continue
-
-        // The noise lets a later attempt from the same seed take another path.
-        score = merit * (1.0 + rng.float())
-        if best is some(rival) and rival.score >= score { continue }
-        best = Move { opening: index, variation: candidate.variation, gained, score }
-      }
-
-      is_possible
-    })
-
-    @work += work
-    move = best else break
+    move = @best_move(draft, openings, edit candidates, is_accepted, goal, edit rng) else break
     draft.add(openings[move.opening], move.variation)
     for answer in move.gained { is_accepted[answer] = true }
   }
@@ -74,6 +46,46 @@ pub fn Grower.grow(edit self, goal: Goal, edit rng: Rng) -> Line {
   }
 
   Line { text: draft.written(@listed), accepts }
+}
+
+// Also drops the candidates that can't be added anywhere. A line only gains width and combinations,
+// so they aren't worth trying again.
+fn Grower.best_move(
+  edit self,
+  draft: Draft,
+  openings: [Opening],
+  edit candidates: List<Candidate>,
+  is_accepted: [Bool],
+  goal: Goal,
+  edit rng: Rng,
+) -> Move? {
+  var best: Move? = none
+  for candidate in replace(edit candidates, []) {
+    if is_accepted[candidate.answer] { continue }
+
+    var is_possible = false
+    @work += openings.size
+    for index, opening in openings {
+      if not opening.has_room_for(candidate.variation) { continue }
+      width = draft.width_with(opening, candidate.variation)
+      if width > @max_width { continue }
+      added = draft.combinations(opening, candidate.variation, @listed) else continue
+
+      is_possible = true
+      @work += added.size
+      gained = added.filter(answer => not is_accepted[answer])
+      merit = @merit(goal, gained, width - draft.width) else continue
+
+      // The noise lets a later attempt from the same seed take another path.
+      score = merit * (1.0 + rng.float())
+      if best is some(rival) and rival.score >= score { continue }
+      best = Move { opening: index, variation: candidate.variation, gained, score }
+    }
+
+    if is_possible { candidates.push(candidate) }
+  }
+
+  best
 }
 
 fn Grower.candidates(self, seed: Int) -> List<Candidate> {

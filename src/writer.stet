@@ -1,4 +1,5 @@
 // The new writer. What it returns is a proposal until review.approve has passed it.
+import ./cover
 import ./notation
 import ./old_quiz { Exercise }
 import ./review { Limits }
@@ -12,9 +13,6 @@ pub fn write(exercise: Exercise, limits: Limits) -> Text {
     if notation.width(answer) > limits.max_width { fail Unfit.answer_too_long(answer) }
   }
 
-  if answers.size > limits.max_lines { fail Unfit.no_way_found }
-
-  var text = "? {exercise.prompt}\n"
-  for answer in answers { text.add("{notation.escape(answer)}\n") }
-  text
+  lines = cover.find(answers, limits) else fail Unfit.no_way_found
+  "? {exercise.prompt}\n{lines.join("\n")}\n"
 }

@@ -1,0 +1,104 @@
+// Looks for a few lines that between them accept every answer.
+//
+// Finding the best lines is NP-hard, so this is a local search. Each attempt drops some lines and
+// grows new ones from the answers that are then missing. An answer that stays missing gains weight,
+// until a line that takes it in beats the lines that we have.
+import random { Rng }
+import ./growth { Goal, Grower, Line }
+import ./review { Limits }
+
+pub data Effort {
+  attempts_to_fit: Int = 5000,
+  attempts_to_shorten: Int = 200,  // in a row that gain nothing, once the answers fit
+  work_to_fit: Int = 100_000_000,  // These two keep a long list to some seconds.
+  work_to_shorten: Int = 5_000_000,
+}
+
+type Search {
+  grower: Grower,
+  max_lines: Int,
+  weights: List<Int>,
+  rng: Rng = random.new(0),  // The seed is fixed so that a list always gives the same quiz.
+}
+
+// Returns the lines, or none if it found none that fit. Each answer must fit on a line by itself.
+pub fn find(listed: Set<Text>, limits: Limits, effort: Effort = Effort {}) -> List<Text>? {
+  var search = Search {
+    grower: Grower(listed, limits.max_width),
+    max_lines: limits.max_lines,
+    weights: List.filled(listed.size, 1),
+  }
+
+  lines = search.shorten(try search.fit(effort), effort)
+  lines.sorted_by(line => line.accepts[..]).map(line => line.text)
+}
+
+fn Search.fit(edit self, effort: Effort) -> List<Line>? {
+  var lines = List<Line>()
+  for _ in 0..effort.attempts_to_fit {
+    attempt = @regrow(lines)
+    if @missing_weight(attempt) <= @missing_weight(lines) { lines = attempt }
+
+    missing = @missing(lines)
+    if missing.is_empty() { return lines }
+    if @grower.work > effort.work_to_fit { break }
+    for answer in missing { @weights[answer] += 1 }
+  }
+
+  none
+}
+
+fn Search.shorten(edit self, take lines: List<Line>, effort: Effort) -> List<Line> {
+  for edit weight in @weights { weight = 1 }
+  work_limit = @grower.work + effort.work_to_shorten
+  var best = lines, fruitless = 0
+  while fruitless < effort.attempts_to_shorten and @grower.work <= work_limit {
+    fruitless += 1
+    attempt = @regrow(best)
+    if not @missing(attempt).is_empty() { continue }
+    if bulk(attempt) < bulk(best) { fruitless = 0 }
+    if bulk(attempt) <= bulk(best) { best = attempt }
+  }
+
+  best
+}
+
+// What we minimize: the characters, with line breaks, and then the number of lines.
+fn bulk(lines: [Line]) -> (Int, Int) { (lines.sum(line => line.text.char_count() + 1), lines.size) }
+
+// Drops up to three lines, and grows others until nothing is missing or no line is left.
+fn Search.regrow(edit self, lines: [Line]) -> List<Line> {
+  var attempt = copy lines
+  for _ in 0..min(attempt.size, 1 + @rng.below(3)) {
+    _ = attempt.swap_remove(@rng.below(attempt.size))
+  }
+
+  while attempt.size < @max_lines {
+    missing = @missing(attempt)
+    seed = @rng.choice(missing) else break
+    var worth = List.filled(@weights.size, 0)
+    for answer in missing { worth[answer] = @weights[answer] }
+    attempt.push(@grower.grow(Goal { seed, worth, is_thrifty: @rng.chance(0.5) }, edit @rng))
+  }
+
+  attempt
+}
+
+// The positions of the answers that no line accepts.
+fn Search.missing(self, lines: [Line]) -> List<Int> {
+  var is_accepted = List.filled(@weights.size, false)
+  for line in lines {
+    for answer in line.accepts { is_accepted[answer] = true }
+  }
+
+  var missing = List<Int>()
+  for answer in 0..is_accepted.size {
+    if not is_accepted[answer] { missing.push(answer) }
+  }
+
+  missing
+}
+
+fn Search.missing_weight(self, lines: [Line]) -> Int {
+  @missing(lines).sum(answer => @weights[answer])
+}

@@ -1,0 +1,88 @@
+// These tests write exercises and read them back with the real Python module.
+import ./old_quiz { OldQuiz }
+
+const usual = Limits { max_lines: 4, max_width: 80 }
+
+fn expansions(lines: [Text]) -> List<Text> { OldQuiz.read("? p\n" + lines.join("\n"))[0].answers }
+
+// The answer lines for `answers`, which have to read back as the old writer's do.
+fn folded(answers: [Text], limits: Limits = usual) -> List<Text> {
+  exercise = Exercise { prompt: "p", answers }
+  lines = write(exercise, limits).lines()[1..].map(line => "{line}")
+  expect lines.size <= limits.max_lines and lines.all(line => line.char_count() <= limits.max_width)
+  expect expansions(lines).sorted() == OldQuiz.read(OldQuiz.write([exercise]))[0].answers.sorted()
+  lines
+}
+
+test "shared phrases and optional words are folded" {
+  line = "[Today |]I [see|can hear] the dog."
+  expect folded(expansions([line])) == [line]
+}
+
+test "an article stays with its noun" {
+  expect folded(["Ich sehe den Hund.", "Ich sehe die Katze.", "Ich sehe das Pferd."])
+    == ["Ich sehe [den Hund|die Katze|das Pferd]."]
+}
+
+test "choices that depend on each other from a distance stay together" {
+  expect folded(["He brushes his teeth.", "She brushes her teeth."])
+    == ["[He brushes his|She brushes her] teeth."]
+}
+
+test "one missing combination keeps the choices from being separated" {
+  expect folded(["I see a dog.", "I see a cat.", "I see the dog."])
+    == ["I see [a dog|a cat|the dog]."]
+}
+
+test "unrelated answers share a line only when they must" {
+  expect folded(["Hello", "Hi"]) == ["Hello", "Hi"]
+  expect folded(["Hello", "Hi"], Limits { max_lines: 1, max_width: 10 }) == ["[Hello|Hi]"]
+}
+
+test "repeated answers count once, and case and spaces matter" {
+  expect folded(["Yes", "Yes", "Yes", "Yes", "Yes"]) == ["Yes"]
+  _ = folded(["a b", "a  b", "A b", "a\tb"], Limits { max_lines: 1, max_width: 80 })
+}
+
+test "brackets in a sentence are escaped" {
+  expect folded([`Type [a] or | now`, `Type [a] or \ now`]) == [`Type \[a\] or [\||\\] now`]
+}
+
+test "a long list of choices is spread over the lines" {
+  answers = expansions(["a [cat|dog|owl|hen|fox|pig|cow|ant]"])
+  expect folded(answers, Limits { max_lines: 2, max_width: 19 }).size == 2
+  expect write(
+    Exercise { prompt: "p", answers },
+    Limits { max_lines: 2, max_width: 18 },
+  ) fails :no_way_found
+}
+
+// With so few words, lines overlap and share parts by accident, which is what misleads a search.
+type Word = the | old | dog | runs
+type Phrase = List<Word> where it.size <= 2
+type Choices = List<Phrase> where 1 <= it.size <= 3
+type Pattern = List<Choices> where it.size <= 4
+type Patterns = List<Pattern> where 1 <= it.size <= 4
+
+fn spelled(pattern: Pattern) -> Text {
+  pattern
+      .map(choices => {
+        phrases = choices.map(phrase => phrase.map(word => "{word.name} ").join(""))
+        if phrases.size == 1 { phrases[0] } else { "[{phrases.join("|")}]" }
+      })
+      .join("")
+    + "."
+}
+
+test "answers that came from a few lines fit in as many lines, no wider" (patterns: Patterns) {
+  lines = patterns.map(pattern => spelled(pattern))
+  max_width = lines.map(line => line.size).max() else panic("there's at least one line")
+  _ = folded(expansions(lines), Limits { max_lines: lines.size, max_width })
+}
+
+type Texts = List<Text> where 1 <= it.size <= 5
+
+test "any characters are written exactly" (start: Text, middles: Texts, end: Text) {
+  answers = middles.map(middle => "x{start}{middle}{end}".replace("\n", " ").replace("\r", " "))
+  _ = folded(answers, Limits { max_lines: 2, max_width: 1_000_000 })
+}
