@@ -30,19 +30,23 @@ fn is_word_character(character: Char) -> Bool {
       | :myanmar | :tibetan
 }
 
-// The shortest replacements that turn this sentence into `other`. There are two if the change can
-// slide, as in `a [big |]dog` and `a[ big|] dog`, since either may be the one that stays clear of
-// another pair of brackets.
+// The shortest replacements that turn this sentence into `other`. There are several if the change
+// can slide, as in `a [big |]dog` and `a[ big|] dog`, since any of them may be the one that stays
+// clear of the other brackets.
 pub fn Sentence.variations(self, other: Sentence) -> List<Variation> {
   shorter = min(@text.size, other.text.size)
   head = @shared_head(other, shorter)
   tail = @shared_tail(other, shorter)
   if head + tail <= shorter { return [@variation(other, head, tail)] }
 
-  [
-    @variation(other, head, @shared_tail(other, shorter - head)),
-    @variation(other, @shared_head(other, shorter - tail), tail),
-  ]
+  var variations = List<Variation>()
+  for start in reverse @shared_head(other, shorter - tail)..head + 1 {
+    if @can_cut[start] and other.can_cut[start] {
+      variations.push(@variation(other, start, @shared_tail(other, shorter - start)))
+    }
+  }
+
+  variations
 }
 
 fn Sentence.variation(self, other: Sentence, head: Size, tail: Size) -> Variation {

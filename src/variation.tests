@@ -20,6 +20,10 @@ test "an optional word can take the space on either side" {
   expect shown("a big dog", "a dog") == ["a [big |]dog", "a[ big|] dog"]
 }
 
+test "a repeated word can be any of its copies" {
+  expect shown("no no no", "no no") == ["no no[ no|]", "no [no |]no", "no[ no|] no", "[no |]no no"]
+}
+
 test "a script without spaces is cut between characters" {
   expect shown("私は学生です", "僕は学生です") == ["[私|僕]は学生です"]
 }

@@ -57,6 +57,17 @@ test "a long list of choices is spread over the lines" {
   ) fails :no_way_found
 }
 
+test "neighboring brackets that hold the same words are found" {
+  lines: List<Text> = [
+    "[I |I I you |you ]we [I we we |we you you |you |you I we ].",
+    "[see I we |we I ]we you you we I I [|I |you ][|I |see you |we |you ][|I |you ].",
+    "[|see I |you ][|I |see see we ][see |we you we |you I ].",
+    "[see |see see ]see you I you you [|I we I |see |see see see ]we .",
+  ]
+
+  _ = folded(expansions(lines), Limits { max_lines: 4, max_width: 79 })
+}
+
 // With so few words, lines overlap and share parts by accident, which is what misleads a search.
 type Word = the | old | dog | runs
 type Phrase = List<Word> where it.size <= 2
