@@ -155,6 +155,26 @@ pub fn Draft.add(edit self, opening: Opening, variation: Variation) {
   @groups.insert(opening.first, Group { start, end, choices })
 }
 
+// Turns `a[ big|] dog` into `a [big |]dog`, which is as wide and accepts the same, but reads
+// better. It goes from the right, since a space that one group gives up can let the one before it
+// move.
+pub fn Draft.tidy_spaces(edit self) {
+  var room_end = @seed.size
+  for index in reverse 0..@groups.size {
+    edit group = @groups[index]
+    if @seed[group.end..room_end].starts_with(" ")
+        and group.choices.all(choice => choice.is_empty() or choice.starts_with(" ")) {
+      group = Group {
+        start: group.start + 1,
+        end: group.end + 1,
+        choices: group.choices.map(choice => copy "{choice} "[1..]),
+      }
+    }
+
+    room_end = group.start
+  }
+}
+
 // Writes the line. Choices follow the order of the teacher's list, but an empty one comes last.
 pub fn Draft.written(self, listed: Set<Text>) -> Text {
   var line = "", at = 0

@@ -53,11 +53,13 @@ test "a draft knows its width and its sentences, and they're all listed" (
   for index, pick in picks.first_items(listed.size - 1) {
     if draft.sentences().has(listed.key_at(index + 1)) { continue }
     options = extensions(draft, listed.key_at(index + 1), listed)
-    if options.size > 0 { draft = options[Int(pick) % options.size] }
+    if options.size > 0 { draft = copy options[Int(pick) % options.size] }
   }
 
+  accepted = draft.sentences()
+  draft.tidy_spaces()
   line = draft.written(listed)
   expect draft.width == line.char_count()
-  expect OldQuiz.read("? p\n{line}\n")[0].answers.sorted() == draft.sentences().sorted()
-  expect listed.has_all(Set.of(draft.sentences()))
+  expect OldQuiz.read("? p\n{line}\n")[0].answers.sorted() == accepted.sorted()
+  expect listed.has_all(Set.of(accepted))
 }

@@ -45,6 +45,7 @@ pub fn Grower.grow(edit self, goal: Goal, edit rng: Rng) -> Line {
     if is_in_line { accepts.push(answer) }
   }
 
+  draft.tidy_spaces()
   Line { text: draft.written(@listed), accepts }
 }
 

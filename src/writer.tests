@@ -19,6 +19,11 @@ test "shared phrases and optional words are folded" {
   expect folded(expansions([line])) == [line]
 }
 
+test "an optional word takes the space after it, where there is one" {
+  line = each("I [can |]see the [big |][old |]dog.", "I like tea[ a lot|].")
+  expect folded(expansions([line])) == [line]
+}
+
 test "an article stays with its noun" {
   expect folded(["Ich sehe den Hund.", "Ich sehe die Katze.", "Ich sehe das Pferd."])
     == ["Ich sehe [den Hund|die Katze|das Pferd]."]
