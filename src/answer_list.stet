@@ -13,9 +13,25 @@ pub table Problem | message: Str {
 pub data InvalidList { line_number: Int, problem: Problem }
 
 pub fn parse(list: Str) -> List<Exercise> {
-  lines = list.trim_prefix("\u{feff}").lines().map(line => unicode.trim(line))
+  group_lines(list.trim_prefix("\u{feff}").lines().map(line => unicode.trim(line)))
+}
+
+spec fn answers_in(lines: [Str]) -> [Text] {
+  lines.filter(line => line != "" and not line.starts_with("?")).map(line => "{line}")
+}
+
+fn group_lines(lines: [Str]) -> List<Exercise> {
+  // No line is lost or made up: each is blank, a prompt or an answer.
+  claim if succeeds { result.size == lines.count(line => line.starts_with("?")) }
+  claim if succeeds {
+    result.flat_map(exercise => exercise.answers) == answers_in(lines)
+  }
+
   var exercises = List<Exercise>()
   for index, line in lines {
+    invariant exercises.size == lines[..index].count(earlier => earlier.starts_with("?"))
+    invariant exercises.flat_map(exercise => exercise.answers) == answers_in(lines[..index])
+
     if problem_at(lines, index) is some(problem) {
       fail InvalidList { line_number: index + 1, problem }
     }

@@ -59,6 +59,8 @@ fn explain_defect(defect: Defect) -> Text {
 
 // Gives the exercise back in the list's own format, so that the teacher can rework it.
 fn report_exercise(exercise: Exercise, reason: Str) {
+  claim every answer in exercise.answers { io.print_error(answer) called }
+
   io.print_error("fold-answers: not written: {reason}")
   io.print_error("? {exercise.prompt}")
   for answer in exercise.answers { io.print_error(answer) }
@@ -67,6 +69,23 @@ fn report_exercise(exercise: Exercise, reason: Str) {
 
 // Returns the text of each exercise that can be written, and reports the others.
 fn write_or_report(exercises: [Exercise], limits: Limits) -> List<Text> {
+  // Every text was approved for one of the exercises, under these limits.
+  claim every text in result {
+    any review.approve(approved, exercise, checked_limits) returned _ {
+      approved == text and exercises.has(exercise) and checked_limits == limits
+    }
+  }
+
+  // No exercise vanishes.
+  claim every exercise in exercises {
+    report_exercise(exercise, _) called or any review.approve(text, approved, _) returned _ {
+      approved == exercise and result.has(text)
+    }
+  }
+
+  // So the count of texts tells whether any was reported.
+  claim result.size + report_exercise.calls.size == exercises.size
+
   var texts = List<Text>()
   for exercise in exercises {
     text = approved_text(exercise, limits) catch e {
@@ -89,6 +108,16 @@ fn finish(exit_code: u8, message: Str) -> u8 {
 }
 
 fn main() -> u8 {
+  // All that's printed as the quiz is the approved texts, for the list that was read.
+  claim before io.write_stdout(quiz) {
+    any write_or_report(exercises, _) returned texts {
+      quiz == texts.join("\n").bytes and read_list(_) returned exercises
+    }
+  }
+
+  claim never uses Stdout except [io.write_stdout, cli.read, cli.report]  // cli prints the help.
+  claim if report_exercise called { result != 0 }
+
   options = cli.read<Options>("fold-answers") catch e { return cli.report(e) }
   limits = Limits { max_lines: options.max_lines, max_width: options.max_width }
   exercises = read_list(options.list) catch e {
