@@ -1,0 +1,71 @@
+#!/usr/bin/env python3
+"""Runs the built program on large lists, and reads each whole quiz with the old reader."""
+
+import os
+import random
+import subprocess
+import sys
+from pathlib import Path
+
+sys.dont_write_bytecode = True
+sys.path.insert(0, str(Path(__file__).resolve().parent.parent / "legacy"))
+import quiz_format
+from quiz_format import Exercise
+
+WORDS = "I we you see saw can the a dog cat big old red house go went to my very now été".split()
+rng = random.Random(1)
+
+
+def run(exercises):
+    # No sentence here needs escaping, so the old writer's output is also a teacher's list.
+    listed = quiz_format.write(exercises)
+    return subprocess.run(
+        [os.environ["PROGRAM"]], input=listed, encoding="utf-8", capture_output=True, timeout=300
+    )
+
+
+def expect_written(exercises):
+    result = run(exercises)
+    assert result.returncode == 0, result.stderr[:1000]
+    found = quiz_format.read(result.stdout)
+    assert [(each.prompt, set(each.answers)) for each in found] == [
+        (each.prompt, set(each.answers)) for each in exercises
+    ]
+    for block in result.stdout.split("\n\n"):
+        lines = block.splitlines()[1:]
+        assert len(lines) <= 4 and max(map(len, lines)) <= 80, block
+    return result.stdout
+
+
+def phrase():
+    return "".join(f"{word} " for word in rng.choices(WORDS, k=rng.randint(0, 2)))
+
+
+def hidden_exercise(prompt):
+    """Returns the shuffled sentences of four lines that fit, and that draw on the same phrases."""
+    pools = [[phrase() for _ in range(4)] for _ in range(rng.randint(2, 5))]
+    answers = []
+    for _ in range(4):
+        line = None
+        while line is None or len(line) > 80:
+            groups = ("|".join(rng.sample(pool, rng.randint(1, 3))) for pool in pools)
+            line = "".join(f"[{group}]" for group in groups) + "."
+        answers += quiz_format.expand(line)
+    rng.shuffle(answers)
+    return Exercise(prompt, answers)
+
+
+# A whole course, in which every exercise is known to fit.
+course = [hidden_exercise(f"exercise {number}") for number in range(200)]
+expect_written(course)
+assert expect_written(course[:10]) == expect_written(course[:10]), "the quiz changed between runs"
+
+# One line that stands for 65,536 sentences.
+line = " ".join(["[a|b|c|d]"] * 8)
+assert expect_written([Exercise("many", quiz_format.expand(line))]) == f"? many\n{line}\n"
+
+# The search gives up on a huge list that can't fit, and every answer comes back.
+unrelated = Exercise("unrelated", [" ".join(rng.choices(WORDS, k=8)) for _ in range(100_000)])
+result = run([unrelated])
+assert (result.returncode, result.stdout) == (1, "")
+assert quiz_format.write([unrelated]) in result.stderr
