@@ -1,6 +1,10 @@
 // Finds where two sentences differ, in whole words.
 import unicode
 
+// In a long run of one word, a change is only tried near the run's ends. Trying it everywhere makes
+// the search a hundred times slower there.
+const slides_per_end = 4
+
 // `can_cut[i]` says whether a bracket may stand before byte i, or at the end.
 pub type Sentence { pub readonly text: Text, can_cut: List<Bool> }
   where can_cut.size == text.size + 1
@@ -39,14 +43,16 @@ pub fn Sentence.variations(self, other: Sentence) -> List<Variation> {
   tail = @shared_tail(other, shorter)
   if head + tail <= shorter { return [@variation(other, head, tail)] }
 
-  var variations = List<Variation>()
+  var starts = List<Size>()
   for start in reverse @shared_head(other, shorter - tail)..head + 1 {
-    if @can_cut[start] and other.can_cut[start] {
-      variations.push(@variation(other, start, @shared_tail(other, shorter - start)))
-    }
+    if @can_cut[start] and other.can_cut[start] { starts.push(start) }
   }
 
-  variations
+  if starts.size > 2 * slides_per_end {
+    starts.remove_range(slides_per_end, starts.size - slides_per_end)
+  }
+
+  starts.map(start => @variation(other, start, @shared_tail(other, shorter - start)))
 }
 
 fn Sentence.variation(self, other: Sentence, head: Size, tail: Size) -> Variation {

@@ -24,6 +24,10 @@ test "a repeated word can be any of its copies" {
   expect shown("no no no", "no no") == ["no no[ no|]", "no [no |]no", "no[ no|] no", "[no |]no no"]
 }
 
+test "a long run of one word gives few variations" {
+  expect shown("ha ".repeat(500), "ha ".repeat(499)).size == 8
+}
+
 test "a script without spaces is cut between characters" {
   expect shown("私は学生です", "僕は学生です") == ["[私|僕]は学生です"]
 }
