@@ -14,3 +14,22 @@
 3. An exercise never has more lines, or longer ones, than the quiz allows.
 4. If my answers don't fit, I'm told, and get all of them back. No exercise vanishes or is cut down.
 5. Nothing is written until the old reader has expanded it and it matches my list.
+
+## Other rules
+- A list is UTF-8. A byte-order mark, CR LF and the spaces around a line are ignored. A carriage
+  return inside a line is refused.
+- Otherwise sentences are compared exactly: case, punctuation, inner spaces and the way an accent is
+  encoded all count. A repeated sentence counts once.
+- Any line that starts with `?` is a prompt, so an answer can't start with one.
+- A blank line ends an exercise, so that a prompt that lacks its `?` is refused and doesn't become
+  an answer. An empty prompt and an exercise with no answers are refused too.
+- Exercises keep their order, and two with the same prompt stay separate.
+- Brackets, bars and backslashes in a list are ordinary text, and are escaped in the quiz.
+- A line's width is its Unicode code points, with brackets and escapes. Prompts have no limit.
+- Brackets never cut a word, even at an apostrophe or a hyphen, and even if that would make it fit.
+  In scripts without spaces, such as Japanese or Thai, they may stand between any two characters.
+- Among the fits that it finds, the writer takes the one with the fewest characters.
+- Lines may accept some of the same sentences. They and their choices follow the list's order, except
+  that an empty choice comes last.
+- The same list and options always give the same quiz.
+- A run that finishes ends with a line on standard error that counts the exercises written.
