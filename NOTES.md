@@ -16,8 +16,8 @@
 5. Nothing is written until the old reader has expanded it and it matches my list.
 
 ## Other rules
-- A list is UTF-8. A byte-order mark, CR LF and the spaces around a line are ignored. A carriage
-  return inside a line is refused.
+- A list is UTF-8. CR LF, and the spaces and byte-order marks around any line, are ignored, so lists
+  can be joined end to end. A carriage return or a byte-order mark inside a line is refused.
 - Otherwise sentences are compared exactly: case, punctuation, inner spaces and the way an accent is
   encoded all count. A repeated sentence counts once.
 - Any line that starts with `?` is a prompt, so an answer can't start with one.

@@ -8,12 +8,16 @@ pub table Problem | message: Str {
   empty_prompt    | "the prompt is empty"
   no_answers      | "the exercise has no answers"
   carriage_return | "there's a carriage return inside the line"
+  byte_order_mark | "there's a byte-order mark inside the line; end each list with a line break"
 }
 
 pub data InvalidList { line_number: Int, problem: Problem }
 
-pub fn parse(list: Str) -> List<Exercise> {
-  group_lines(list.trim_prefix("\u{feff}").lines().map(line => unicode.trim(line)))
+pub fn parse(list: Str) -> List<Exercise> { group_lines(list.lines().map(line => trimmed(line))) }
+
+// Any line may have a byte-order mark, since lists that are joined end to end each bring their own.
+fn trimmed(line: Str) -> Str {
+  unicode.trim_where(line, character => character.is_space() or character == '\u{feff}')
 }
 
 spec fn answers_in(lines: [Str]) -> [Text] {
@@ -52,6 +56,7 @@ fn is_answer(line: Str) -> Bool { not line.is_empty() and not is_prompt(line) }
 fn problem_at(lines: [Str], index: Size) -> Problem? {
   line = lines[index]
   if line.has('\r') { return :carriage_return }
+  if line.contains("\u{feff}") { return :byte_order_mark }
   if line == "?" { return :empty_prompt }
   if is_prompt(line) and not (lines.get(index + 1) is some(next) and is_answer(next)) {
     return :no_answers

@@ -13,6 +13,19 @@ test "a byte-order mark, CR LF and the spaces around a line are dropped, and not
     == [Exercise { prompt: "¿Qué?", answers: ["What  now ?"] }]
 }
 
+test "lists that are joined end to end stay separate, whatever marks they begin with" {
+  seam = each("\n\u{feff}", "\r\n\u{feff}\u{feff}", "\n\u{feff} ", "\n\n \u{feff}", "\u{feff}\n")
+  expect parse("\u{feff}? Ja\nYes{seam}? Nein\nNo")
+    == [Exercise { prompt: "Ja", answers: ["Yes"] }, Exercise { prompt: "Nein", answers: ["No"] }]
+}
+
+test "a list that is joined to the middle of a line is refused" {
+  expect parse("\u{feff}? Ja\nYes\u{feff}? Nein\nNo") fails InvalidList {
+    line_number: 2,
+    problem: :byte_order_mark,
+  }
+}
+
 test "an empty list has no exercises" { expect parse(each("", "\n \n")).is_empty() }
 
 test "a mistake is reported with its line" {

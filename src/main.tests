@@ -30,6 +30,13 @@ test "a list in a file or on standard input becomes a quiz" with scenarios {
   })
 }
 
+test "two lists that each begin with a byte-order mark give two exercises" with scenarios {
+  with_tool(() => {
+    expect run_command("", input: "\u{feff}? Ja\nYes\n\u{feff}? Nein\nNo\n")
+      == CommandResult { stdout: "? Ja\nYes\n\n? Nein\nNo\n", stderr: summary("2 of 2 exercises") }
+  })
+}
+
 test "an exercise that doesn't fit is given back whole, and the rest are written" with scenarios {
   with_tool(() => {
     list = "? Hallo\nHello\nHi\n\n? Ja\nYes\n"
