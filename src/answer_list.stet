@@ -9,6 +9,7 @@ pub table Problem | message: Str {
   no_answers      | "the exercise has no answers"
   carriage_return | "there's a carriage return inside the line"
   byte_order_mark | "there's a byte-order mark inside the line; end each list with a line break"
+  disguised       | "this looks like a prompt or a blank line, but starts with an invisible mark"
 }
 
 pub data InvalidList { line_number: Int, problem: Problem }
@@ -66,5 +67,15 @@ fn problem_at(lines: [Str], index: Size) -> Problem? {
   // become an accepted answer of the exercise above it.
   if is_answer(line) and (index == 0 or lines[index - 1].is_empty()) { return :no_prompt }
 
+  // The same would happen below a prompt or a blank line that only looks like one, as when an
+  // editor for Hebrew or Arabic starts each line with a direction mark.
+  if is_answer(line) and not is_answer(visible_part(line)) { return :disguised }
+
   none
+}
+
+fn visible_part(line: Str) -> Str {
+  unicode.trim_where(line, character => {
+    character.is_space() or unicode.is_default_ignorable(character)
+  })
 }

@@ -42,6 +42,19 @@ test "a prompt without its question mark doesn't become an answer" {
   expect parse("? Ja\nYes\n\nNein\nNo") fails InvalidList { line_number: 4, problem: :no_prompt }
 }
 
+test "a prompt or a blank line behind an invisible mark doesn't become an answer" {
+  mark = each("\u{200f}", "\u{200e} ", "\u{61c}", "\u{202b}", "\u{200b}\u{2060}")
+  expect parse("? Ja\nYes\n{mark}{each("? Nein", "\nNein")}\nNo") fails InvalidList {
+    line_number: 3,
+    problem: :disguised,
+  }
+}
+
+test "a sentence keeps its invisible marks" {
+  answer = "\u{200f}מה?\u{200f}"
+  expect parse("? Was?\n{answer}") == [Exercise { prompt: "Was?", answers: [answer] }]
+}
+
 test "any text is read or refused" (lines: List<Text>) {
   exercises = parse("? " + lines.join("\n")) catch InvalidList { .. } { return }
   expect exercises.all(exercise => not exercise.prompt.is_empty() and exercise.answers.size > 0)
