@@ -14,7 +14,15 @@ pub table Problem | message: Str {
 
 pub data InvalidList { line_number: Int, problem: Problem }
 
-pub fn parse(list: Str) -> List<Exercise> { group_lines(list.lines().map(line => trimmed(line))) }
+pub fn parse(list: Str) -> List<Exercise> {
+  // Each sentence goes to the nearest prompt above it, and to no other.
+  claim if succeeds { entries_of(result) == entries_in(trimmed_lines(list)) }
+  claim succeeds == is_well_formed(trimmed_lines(list))
+
+  group_lines(trimmed_lines(list))
+}
+
+fn trimmed_lines(list: Str) -> List<Str> { list.lines().map(line => trimmed(line)) }
 
 // Any line may have a byte-order mark, since lists that are joined end to end each bring their own.
 fn trimmed(line: Str) -> Str {
@@ -25,7 +33,47 @@ spec fn answers_in(lines: [Str]) -> [Text] {
   lines.filter(line => line != "" and not line.starts_with("?")).map(line => "{line}")
 }
 
+spec type Entry = prompt([u8]) | sentence([u8])
+
+// What the teacher wrote, from top to bottom.
+spec fn entries_in(lines: [Str]) -> [Entry] { lines.flat_map(line => line_entries(line)) }
+
+spec fn line_entries(line: Str) -> [Entry] {
+  if line == "" { return [] }
+  if line.starts_with("?") { return [:prompt(unicode.trim(line[1..]).bytes)] }
+  [:sentence(line.bytes)]
+}
+
+// Each prompt, followed by its own answers. Moving an answer to another prompt changes this.
+spec fn entries_of(exercises: [Exercise]) -> [Entry] {
+  exercises.flat_map(exercise => exercise_entries(exercise))
+}
+
+spec fn exercise_entries(exercise: Exercise) -> [Entry] {
+  [Entry.prompt(exercise.prompt.bytes)]
+    + exercise.answers.map(answer => Entry.sentence(answer.bytes))
+}
+
+spec fn is_sentence(line: Str) -> Bool { line != "" and not line.starts_with("?") }
+
+spec fn is_well_formed(lines: [Str]) -> Bool {
+  every index in 0..lines.size { is_in_place(lines, index) }
+}
+
+spec fn is_in_place(lines: [Str], index: Int) -> Bool {
+  line = lines.get(index) else return false
+  if line.has('\r') or line.contains("\u{feff}") { return false }
+  if line.starts_with("?") {
+    return line != "?" and index + 1 < lines.size and is_sentence(lines[index + 1])
+  }
+
+  line == "" or (index > 0 and lines[index - 1] != "" and is_sentence(visible_part(line)))
+}
+
 fn group_lines(lines: [Str]) -> List<Exercise> {
+  claim if succeeds { entries_of(result) == entries_in(lines) }
+  claim succeeds == is_well_formed(lines)
+
   // No line is lost or made up: each is blank, a prompt or an answer.
   claim if succeeds { result.size == lines.count(line => line.starts_with("?")) }
   claim if succeeds {
@@ -36,6 +84,8 @@ fn group_lines(lines: [Str]) -> List<Exercise> {
   for index, line in lines {
     invariant exercises.size == lines[..index].count(earlier => earlier.starts_with("?"))
     invariant exercises.flat_map(exercise => exercise.answers) == answers_in(lines[..index])
+    invariant entries_of(exercises) == entries_in(lines[..index])
+    invariant every earlier in 0..index { is_in_place(lines, earlier) }
 
     if problem_at(lines, index) is some(problem) {
       fail InvalidList { line_number: index + 1, problem }
@@ -44,17 +94,35 @@ fn group_lines(lines: [Str]) -> List<Exercise> {
     if is_prompt(line) {
       exercises.push(Exercise { prompt: unicode.trim(line.trim_prefix("?")), answers: [] })
     } else if is_answer(line) {
-      exercises[exercises.size - 1].answers.push(line)
+      add_answer(edit exercises, line)
     }
   }
 
   exercises
 }
 
+fn add_answer(edit exercises: List<Exercise>, answer: Str) {
+  require not exercises.is_empty()
+  claim exercises.size == old exercises.size
+  claim entries_of(exercises) == entries_of(old exercises) + [Entry.sentence(answer.bytes)]
+  claim exercises.flat_map(exercise => exercise.answers)
+    == (old exercises).flat_map(exercise => exercise.answers) + ["{answer}"]
+
+  last = exercises.size - 1
+  spec before = exercises
+  exercises[last].answers.push(answer)
+  prove exercise_entries(exercises[last])
+    == exercise_entries(before[last]) + [Entry.sentence(answer.bytes)]
+  prove entries_of(before) == entries_of(before[..last]) + exercise_entries(before[last])
+  prove entries_of(exercises) == entries_of(exercises[..last]) + exercise_entries(exercises[last])
+}
+
 fn is_prompt(line: Str) -> Bool { line.starts_with("?") }
 fn is_answer(line: Str) -> Bool { not line.is_empty() and not is_prompt(line) }
 
 fn problem_at(lines: [Str], index: Size) -> Problem? {
+  claim (result is none) == is_in_place(lines, index)
+
   line = lines[index]
   if line.has('\r') { return :carriage_return }
   if line.contains("\u{feff}") { return :byte_order_mark }

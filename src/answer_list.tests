@@ -59,3 +59,44 @@ test "any text is read or refused" (lines: List<Text>) {
   exercises = parse("? " + lines.join("\n")) catch InvalidList { .. } { return }
   expect exercises.all(exercise => not exercise.prompt.is_empty() and exercise.answers.size > 0)
 }
+
+table Padding | text: Str {
+  bare        | ""
+  spaces      | " \t"
+  wide_spaces | "\u{a0}\u{3000}"
+  mark        | "\u{feff}"
+  mixed       | "\u{feff} \u{feff}"
+}
+
+table Phrase | text: Str {
+  word       | "Yes"
+  question   | "Why  not ?"
+  hebrew     | "\u{200f}כן\u{200f}"
+  separated  | "a\u{2028}? b"
+}
+
+data TypedLine { before: Padding, phrase: Phrase, after: Padding, has_return: Bool }
+type TypedAnswers = List<TypedLine> where not it.is_empty()
+data TypedExercise { blanks: List<Padding>, prompt: TypedLine, answers: TypedAnswers }
+
+fn TypedLine.typed(self, marker: Str = "") -> Text {
+  ending = if @has_return { "\r\n" } else { "\n" }
+  "{@before.text}{marker}{@phrase.text}{@after.text}{ending}"
+}
+
+test "a list reads the same however it's laid out" (exercises: List<TypedExercise>) {
+  var list = ""
+  for exercise in exercises {
+    for blank in exercise.blanks { list.add("{blank.text}\n") }
+    list.add(exercise.prompt.typed("? "))
+    for answer in exercise.answers { list.add(answer.typed()) }
+  }
+
+  expected = exercises.map(exercise => Exercise {
+    prompt: exercise.prompt.phrase.text,
+    answers: exercise.answers.map(answer => "{answer.phrase.text}"),
+  })
+
+  expect parse(list) == expected
+  expect parse(list.trim_suffix("\n")) == expected
+}
