@@ -34,4 +34,6 @@
 - Lines may accept some of the same sentences. They and their choices follow the list's order, except
   that an empty choice comes last.
 - The same list and options always give the same quiz.
+- A report has my own characters, with nothing escaped, just as the quiz does. That includes
+  direction marks and control characters, which a terminal may act on.
 - A run that finishes ends with a line on standard error that counts the exercises written.

@@ -1,5 +1,5 @@
-// Reads the teacher's list. Each exercise is a prompt after a question mark, and then its accepted
-// sentences, one on each line. Brackets mean nothing here.
+// Reads and writes the teacher's list. Each exercise is a prompt after a question mark, and then
+// its accepted sentences, one on each line. Brackets mean nothing here.
 import unicode
 import ./old_quiz { Exercise }
 
@@ -146,4 +146,21 @@ fn visible_part(line: Str) -> Str {
   unicode.trim_where(line, character => {
     character.is_space() or unicode.is_default_ignorable(character)
   })
+}
+
+// An exercise as the teacher would list it, with a blank line to end it.
+pub spec fn listing(exercise: Exercise) -> [u8] {
+  "? ".bytes
+    + exercise.prompt.bytes
+    + ['\n']
+    + exercise.answers.flat_map(answer => answer.bytes + ['\n'])
+    + ['\n']
+}
+
+pub fn write(exercise: Exercise) -> Text {
+  claim result.bytes == listing(exercise)
+
+  var list = "? {exercise.prompt}\n"
+  for answer in exercise.answers { list.add("{answer}\n") }
+  list + "\n"
 }

@@ -100,3 +100,8 @@ test "a list reads the same however it's laid out" (exercises: List<TypedExercis
   expect parse(list) == expected
   expect parse(list.trim_suffix("\n")) == expected
 }
+
+test "an exercise that was read can be written and read again" (prompt: Text, lines: List<Text>) {
+  exercises = parse("? {prompt}\n" + lines.join("\n")) catch InvalidList { .. } { return }
+  expect parse(exercises.map(exercise => write(exercise)).join("")) == exercises
+}

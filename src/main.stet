@@ -5,6 +5,7 @@
 import cli
 import io
 import system
+import unix { Stderr }
 import ./answer_list { InvalidList }
 import ./old_quiz { Exercise }
 import ./review { Defect, Limit, Limits }
@@ -59,12 +60,14 @@ fn explain_defect(defect: Defect) -> Text {
 
 // Gives the exercise back in the list's own format, so that the teacher can rework it.
 fn report_exercise(exercise: Exercise, reason: Str) {
-  claim every answer in exercise.answers { io.print_error(answer) called }
+  claim Stderr.write.calls.size == 1
+  claim any Stderr.write(report) returned _ {
+    report
+      == "fold-answers: not written: ".bytes + reason.bytes + ['\n'] + answer_list.listing(exercise)
+  }
 
-  io.print_error("fold-answers: not written: {reason}")
-  io.print_error("? {exercise.prompt}")
-  for answer in exercise.answers { io.print_error(answer) }
-  io.print_error("")
+  // io.print_error would spell out some characters, such as the direction marks in Hebrew text.
+  _ = Stderr.write("fold-answers: not written: {reason}\n{answer_list.write(exercise)}")
 }
 
 // Returns the text of each exercise that can be written, and reports the others.

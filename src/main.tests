@@ -1,5 +1,4 @@
 // These tests run the real main, and the real Python, on a simulated machine.
-import unix { Stderr }
 import server/scenarios { CommandResult, run_command, start_command, write_file }
 import ./old_quiz { OldQuiz }
 
@@ -59,6 +58,19 @@ test "an answer that is too long once it's escaped is named" with scenarios {
       stderr: "fold-answers: not written: this answer alone takes more than 10 characters: "
         + "Yes [sic]\n? Ja\nYes [sic]\n\n"
         + summary("1 of 2 exercises"),
+    }
+  })
+}
+
+test "a report has the teacher's own characters" with scenarios {
+  with_tool(() => {
+    text = each("כן\u{200f}", "\u{202b}نعم\u{202c}", "a\u{2028}b", "a\u{1b}b", "a\u{0}b", `\xe2`)
+    exercise = "? {text}\n{text}\nx\n"
+    expect run_command("--max-width 1", input: exercise) == CommandResult {
+      exit_code: 1,
+      stderr: "fold-answers: not written: this answer alone takes more than 1 character: {text}\n"
+        + "{exercise}\n"
+        + summary("0 of 1 exercise"),
     }
   })
 }
