@@ -40,7 +40,7 @@ reason and all of its answers. Try `tmp/main --max-lines 1 --max-width 30 exampl
 | 0 | Every exercise was written. |
 | 1 | Some were reported, and the rest were written. |
 | 2 | An option is wrong, or the list is unreadable or malformed. Nothing was written. |
-| 3 | The output was lost. |
+| 3 | The quiz or a report couldn't be written in full. |
 
 The search is a heuristic. Its lines may not be the shortest, and "found no way to fit" doesn't
 prove that there is none. A usual exercise takes well under a second, and giving up takes some

@@ -58,8 +58,10 @@ fn explain_defect(defect: Defect) -> Text {
   }
 }
 
-// Gives the exercise back in the list's own format, so that the teacher can rework it.
-fn report_exercise(exercise: Exercise, reason: Str) {
+// Gives the exercise back in the list's own format, so that the teacher can rework it. Returns
+// false if the report couldn't be written.
+fn report_exercise(exercise: Exercise, reason: Str) -> Bool {
+  claim result == Stderr.write returned :done
   claim Stderr.write.calls.size == 1
   claim any Stderr.write(report) returned _ {
     report
@@ -67,13 +69,15 @@ fn report_exercise(exercise: Exercise, reason: Str) {
   }
 
   // io.print_error would spell out some characters, such as the direction marks in Hebrew text.
-  _ = Stderr.write("fold-answers: not written: {reason}\n{answer_list.write(exercise)}")
+  Stderr.write("fold-answers: not written: {reason}\n{answer_list.write(exercise)}") is :done
 }
 
+data Outcome { texts: List<Text> = [], is_report_lost: Bool = false }
+
 // Returns the text of each exercise that can be written, and reports the others.
-fn write_or_report(exercises: [Exercise], limits: Limits) -> List<Text> {
+fn write_or_report(exercises: [Exercise], limits: Limits) -> Outcome {
   // Every text was approved for one of the exercises, under these limits.
-  claim every text in result {
+  claim every text in result.texts {
     any review.approve(approved, exercise, checked_limits) returned _ {
       approved == text and exercises.has(exercise) and checked_limits == limits
     }
@@ -82,28 +86,30 @@ fn write_or_report(exercises: [Exercise], limits: Limits) -> List<Text> {
   // No exercise vanishes.
   claim every exercise in exercises {
     report_exercise(exercise, _) called or any review.approve(text, approved, _) returned _ {
-      approved == exercise and result.has(text)
+      approved == exercise and result.texts.has(text)
     }
   }
 
   // So the count of texts tells whether any was reported.
-  claim result.size + report_exercise.calls.size == exercises.size
+  claim result.texts.size + report_exercise.calls.size == exercises.size
+  claim result.is_report_lost == report_exercise returned false
 
-  var texts = List<Text>()
+  var outcome = Outcome {}
   for exercise in exercises {
     text = approved_text(exercise, limits) catch e {
-      report_exercise(exercise, match e {
+      reason = match e {
         Unfit(unfit) => explain_unfit(unfit, limits)
         Defect(defect) => explain_defect(defect)
-      })
+      }
 
+      if not report_exercise(exercise, reason) { outcome.is_report_lost = true }
       continue
     }
 
-    texts.push(text)
+    outcome.texts.push(text)
   }
 
-  texts
+  outcome
 }
 
 fn finish(exit_code: u8, message: Str) -> u8 {
@@ -113,13 +119,14 @@ fn finish(exit_code: u8, message: Str) -> u8 {
 fn main() -> u8 {
   // All that's printed as the quiz is the approved texts, for the list that was read.
   claim before io.write_stdout(quiz) {
-    any write_or_report(exercises, _) returned texts {
-      quiz == texts.join("\n").bytes and read_list(_) returned exercises
+    any write_or_report(exercises, _) returned outcome {
+      quiz == outcome.texts.join("\n").bytes and read_list(_) returned exercises
     }
   }
 
   claim never uses Stdout except [io.write_stdout, cli.read, cli.report]  // cli prints the help.
   claim if report_exercise called { result != 0 }
+  claim if report_exercise returned false { result == 3 }
 
   options = cli.read<Options>("fold-answers") catch e { return cli.report(e) }
   limits = Limits { max_lines: options.max_lines, max_width: options.max_width }
@@ -131,10 +138,12 @@ fn main() -> u8 {
     })
   }
 
-  texts = write_or_report(exercises, limits)
+  Outcome { texts, is_report_lost } = write_or_report(exercises, limits)
   io.write_stdout(texts.join("\n")) catch e {
     return finish(output_lost, "the output is incomplete: {e}")
   }
+
+  if is_report_lost { return finish(output_lost, "the report is incomplete") }
 
   finish(
     if texts.size == exercises.size { all_written } else { some_reported },

@@ -106,6 +106,14 @@ test "an exercise that the old reader expands differently isn't written"
     with Stderr = FakeStderr {} {
   exercise = Exercise { prompt: "Ja", answers: ["Yes"] }
   OldQuiz.read.answer_next([Exercise { prompt: "Ja", answers: ["No"] }])
-  expect write_or_report([exercise], Limits { max_lines: 4, max_width: 80 }).is_empty()
+  expect write_or_report([exercise], Limits { max_lines: 4, max_width: 80 }) == Outcome {}
   expect Stderr.written.contains("missing: Yes\n  extra: No\n? Ja\nYes")
+}
+
+test "a lost report is remembered, and holds nothing else back" with Stderr = FakeStderr {} {
+  exercises = answer_list.parse("? a\nlost\n? b\nx\n? c\nkept")
+  Stderr.write.answer_next(:failed(:full))
+  expect write_or_report(exercises, Limits { max_lines: 1, max_width: 1 })
+    == Outcome { texts: ["? b\nx\n"], is_report_lost: true }
+  expect Stderr.written.ends_with("? c\nkept\n\n")
 }

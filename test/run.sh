@@ -28,3 +28,10 @@ expect_text err 'no such file or folder'
 
 expect_exit 0 "$PROGRAM" --help
 expect_text out usage
+
+# A report that can't be written is lost output, and the rest of the quiz is still written.
+if [ -c /dev/full ]; then
+  printf '? Nein\nNot at all\n' >> in
+  expect_exit 3 sh -c '"$PROGRAM" --max-width 5 in 2> /dev/full'
+  diff expected out
+fi
