@@ -28,6 +28,13 @@ const output_lost: u8 = 3
 type NotUtf8 {}
 
 fn read_list(file: cli.File?) -> List<Exercise> {
+  claim before io.reader_or_stdin(path) { path == file?.path() }
+  claim if succeeds {
+    any io.Reader.read_all(_, _) returned contents {
+      contents.utf8() is some(list) and answer_list.parse(list) returned result
+    }
+  }
+
   bytes = io.reader_or_stdin(file?.path()).read_all()
   answer_list.parse(bytes.utf8() else fail NotUtf8 {})
 }
@@ -124,9 +131,28 @@ fn main() -> u8 {
     }
   }
 
+  // The list and the limits are the ones on the command line.
+  claim before write_or_report(exercises, limits) {
+    any cli.read<Options>(_, _, _, _, _) returned options {
+      read_list(options.list) returned exercises
+        and limits.max_lines == options.max_lines
+        and limits.max_width == options.max_width
+    }
+  }
+
   claim never uses Stdout except [io.write_stdout, cli.read, cli.report]  // cli prints the help.
   claim if report_exercise called { result != 0 }
   claim if report_exercise returned false { result == 3 }
+
+  // Once the list is read, the quiz is printed once, and the exit code says how that went.
+  claim io.write_stdout.calls.size <= 1 and write_or_report.calls.size <= 1
+  claim after read_list(_) returned _ { io.write_stdout called }
+  claim if io.write_stdout failed _ { result == 3 }
+  claim if io.write_stdout returned _ and not report_exercise returned false {
+    result == if report_exercise called { 1 } else { 0 }
+  }
+
+  claim if read_list failed _ { result == 2 and io.write_stdout never called }
 
   options = cli.read<Options>("fold-answers") catch e { return cli.report(e) }
   limits = Limits { max_lines: options.max_lines, max_width: options.max_width }

@@ -62,6 +62,21 @@ test "an answer that is too long once it's escaped is named" with scenarios {
   })
 }
 
+test "the limits are 4 lines of 80 characters, and each option changes its own" with scenarios {
+  with_tool(() => {
+    four = "? p\n" + ["a", "b", "c", "d"].map(letter => "{letter.repeat(80)}\n").join("")
+    five = four + "e\n"
+    wide = "? p\n{"é".repeat(81)}\n"
+    expect run_command("", input: four).stdout == four
+    expect run_command("--max-lines 3", input: four).exit_code == 1
+    expect run_command("--max-width 79", input: four).exit_code == 1
+    expect run_command("", input: five).exit_code == 1
+    expect run_command("--max-lines 5", input: five).stdout == five
+    expect run_command("", input: wide).exit_code == 1
+    expect run_command("--max-width 81", input: wide).stdout == wide
+  })
+}
+
 test "a report has the teacher's own characters" with scenarios {
   with_tool(() => {
     text = each("כן\u{200f}", "\u{202b}نعم\u{202c}", "a\u{2028}b", "a\u{1b}b", "a\u{0}b", `\xe2`)
