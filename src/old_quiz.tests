@@ -1,4 +1,5 @@
 // These tests run the real Python module.
+import ./second_reader
 
 fn expansions(lines: Str) -> List<Text> {
   [exercise] = OldQuiz.read("? prompt\n{lines}\n") else panic("the quiz has one prompt")
@@ -44,3 +45,94 @@ test "the writer gives each answer a line, and the reader gets them back" {
   expect quiz == "? Hallo [du]\nHello\nHi\n\n? ?\n" + `\? \[a\|b\] \\` + "\n"
   expect OldQuiz.read(quiz) == exercises
 }
+
+// What the old reader finds, sorted. Repeats are left in, since it promises to have none.
+// caught.
+fn old_reading(quiz: Str) -> List<Exercise>? {
+  exercises = OldQuiz.read(quiz) catch e {
+    expect e.message.contains("FormatError")
+    return none
+  }
+
+  exercises.map(exercise => Exercise { ..exercise, answers: exercise.answers.sorted() })
+}
+
+fn expect_agreement(quiz: Str) {
+  expect (quiz, old_reading(quiz)) == (quiz, second_reader.read(quiz))
+}
+
+test "the two readers agree on every short text" {
+  symbols = ["a", " ", "[", "|", "]", `\`, "?", "\r", "\n"]
+  var texts: List<Text> = [""]
+  for _ in 0..4 {
+    texts = texts.flat_map(text => symbols.map(symbol => text + symbol))
+    for text in texts {
+      expect_agreement(text)
+      expect_agreement("? p\n{text}")
+    }
+  }
+}
+
+// Besides the format's own characters, these are ones that Python likes to strip, split at or fold.
+table Symbol        | text: Str {
+  lower             | "a"
+  upper             | "A"
+  space             | " "
+  tab               | "\t"
+  wide_space        | "\u{a0}"
+  accented          | "é"
+  combined          | "e\u{301}"
+  emoji             | "🐕"
+  direction_mark    | "\u{200f}"
+  byte_order_mark   | "\u{feff}"
+  line_separator    | "\u{2028}"
+  next_line         | "\u{85}"
+  carriage_return   | "\r"
+  zero              | "\u{0}"
+  hash              | "#"
+  question_mark     | "?"
+  escaped_letter    | `\n`
+  escaped_open      | `\[`
+  escaped_bar       | `\|`
+  escaped_close     | `\]`
+  escaped_backslash | `\\`
+}
+
+type Phrase = List<Symbol> where it.size <= 3
+type Choices = List<Phrase> where it.size <= 5
+type Piece = plain(Phrase) | brackets(Choices)
+type Line = List<Piece> where it.size <= 5
+type Lines = List<Line> where it.size <= 6
+
+fn spelled(phrase: Phrase) -> Text { phrase.map(symbol => symbol.text).join("") }
+
+fn quiz_of(lines: Lines) -> Text {
+  var quiz = "? p\n"
+  for line in lines {
+    for piece in line {
+      quiz.add(match piece {
+        :plain(phrase) => spelled(phrase)
+        :brackets(choices) => "[{choices.map(choice => spelled(choice)).join("|")}]"
+      })
+    }
+
+    quiz.add("\n")
+  }
+
+  quiz
+}
+
+test "the two readers agree on drawn lines" (lines: Lines) {
+  quiz = quiz_of(lines)
+  expect old_reading(quiz) is not none
+  expect_agreement(quiz)
+}
+
+test "the two readers agree on drawn lines with a slip in them" (lines: Lines, position: u16) {
+  var quiz = quiz_of(lines)
+  at = quiz.first_bytes(Int(position) % (quiz.size + 1)).size
+  quiz.insert(at, each("[", "|", "]", `\`, "\n", "\n?"))
+  expect_agreement(quiz)
+}
+
+test "the two readers agree on any text" (text: Text) { expect_agreement("? p\n{text}") }
