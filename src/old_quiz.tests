@@ -136,3 +136,10 @@ test "the two readers agree on drawn lines with a slip in them" (lines: Lines, p
 }
 
 test "the two readers agree on any text" (text: Text) { expect_agreement("? p\n{text}") }
+
+// Drawn lines are seldom this large.
+test "the two readers agree on many choices, many brackets and many lines" {
+  numbers = List.filled_by(300, number => "{number}")
+  lines = each("[{numbers.join("|")}]", "[a|b] ".repeat(12), numbers.join("\n"))
+  expect_agreement("? p\n{lines}")
+}
