@@ -1,6 +1,7 @@
 // These tests run the real main, and the real Python, on a simulated machine.
 import server/scenarios { CommandResult, run_command, start_command, write_file }
 import ./old_quiz { OldQuiz }
+import ./second_reader
 
 const greetings = "? Hallo\nHello\nHi\n\n? Ja\nYes [sic]\n"
 
@@ -131,4 +132,62 @@ test "a lost report is remembered, and holds nothing else back" with Stderr = Fa
   expect write_or_report(exercises, Limits { max_lines: 1, max_width: 1 })
     == Outcome { texts: ["? b\nx\n"], is_report_lost: true }
   expect Stderr.written.ends_with("? c\nkept\n\n")
+}
+
+table Word | text: Str {
+  the      | "the"
+  dog      | "dog"
+  special  | `[a|\]`
+  hebrew   | "כן\u{200f}"
+  japanese | "犬だ"
+}
+
+type Answer = List<Word> where 1 <= it.size <= 3
+type Answers = List<Answer> where 1 <= it.size <= 6
+data Drawn { prompt: Word, answers: Answers, has_mark: Bool }
+type Course = List<Drawn> where it.size <= 4
+type FewLines = Int where 1 <= it <= 3
+type FewCharacters = Int where 8 <= it <= 30
+
+fn Drawn.exercise(self) -> Exercise {
+  Exercise {
+    prompt: @prompt.text,
+    answers: @answers.map(answer => answer.map(word => word.text).join(" ")),
+  }
+}
+
+fn typed(exercise: Exercise) -> Text { "? {exercise.prompt}\n{exercise.answers.join("\n")}\n" }
+
+// This judges only the bytes that go in and come out, and takes nothing from the program's checks.
+test "each exercise comes out in order, exact and within the limits, or is given back" (
+  course: Course,
+  max_lines: FewLines,
+  max_width: FewCharacters,
+) with scenarios {
+  with_tool(() => {
+    list =
+      course.map(drawn => (if drawn.has_mark { "\u{feff}" } else { "" }) + typed(drawn.exercise()))
+    run = run_command("--max-lines {max_lines} --max-width {max_width}", input: list.join(""))
+    expect not run.stderr.contains("because of a bug")
+
+    var reports = run.stderr[..], written = List<Exercise>()
+    for drawn in course {
+      (reason, rest) = reports.cut('\n')
+      if rest?.strip_prefix(typed(drawn.exercise()) + "\n") is some(later) {
+        expect reason.starts_with("fold-answers: not written: ")
+        reports = later
+      } else {
+        written.push(second_reader.normalized(drawn.exercise()))
+      }
+    }
+
+    expect second_reader.read(run.stdout) == written
+    expect reports == summary("{written.size} of {course.size.with_noun("exercise", "exercises")}")
+    expect run.exit_code == if written.size == course.size { 0 } else { 1 }
+    for block in run.stdout.split_text("\n\n") {
+      lines = block.lines()
+      expect lines.size <= 1 + max_lines
+      expect lines.all(line => line.starts_with("?") or line.char_count() <= max_width)
+    }
+  })
 }
