@@ -1,0 +1,44 @@
+#!/usr/bin/env python3
+"""Sends every Unicode character through the built program, into a quiz and into a report."""
+
+import os
+import subprocess
+
+# Line endings and the byte-order mark can't be inside a line, and UTF-8 has no surrogates.
+CHARACTERS = [
+    chr(code)
+    for code in range(0x110000)
+    if not 0xD800 <= code <= 0xDFFF and chr(code) not in "\n\r\ufeff"
+]
+
+# Unicode's White_Space. Python's strip() would also take U+001C to U+001F.
+SPACES = "\t\v\f \x85\xa0\u1680\u2028\u2029\u202f\u205f\u3000" + "".join(
+    map(chr, range(0x2000, 0x200B))
+)
+
+
+def run(listed, max_width):
+    command = [os.environ["PROGRAM"], "--max-width", str(max_width)]
+    result = subprocess.run(command, input=listed.encode(), capture_output=True, timeout=300)
+    return result.returncode, result.stdout.decode(), result.stderr.decode()
+
+
+def exercise(prompt, answers):
+    return "".join(f"{line}\n" for line in [f"? {prompt}", *answers])
+
+
+def escaped(text):
+    return "".join(f"\\{c}" if c in "[|]\\" else c for c in text)
+
+
+# A prompt goes into the quiz unchanged, and an answer only gains its escapes.
+texts = [f"x{''.join(CHARACTERS[at : at + 1000])}x" for at in range(0, len(CHARACTERS), 1000)]
+code, quiz, errors = run("".join(exercise(text, [text]) for text in texts), max_width=2000)
+assert code == 0, ascii(errors[:1000])
+assert quiz == "\n".join(exercise(text, [escaped(text)]) for text in texts)
+
+# A report loses the spaces around an answer, and nothing else.
+answers = [f"{c}x{c}x{c}" for c in CHARACTERS if c != "?"]
+code, quiz, errors = run(exercise("p", answers), max_width=1)
+assert (code, quiz) == (1, ""), ascii(errors[:1000])
+assert f"\n{exercise('p', [answer.strip(SPACES) for answer in answers])}\n" in errors
