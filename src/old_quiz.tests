@@ -135,11 +135,14 @@ test "the two readers agree on drawn lines with a slip in them" (lines: Lines, p
   expect_agreement(quiz)
 }
 
-test "the two readers agree on any text" (text: Text) { expect_agreement("? p\n{text}") }
+// A longer text can stand for more sentences than any reader could hold: `[a|b]` doubles them.
+type ShortText = Text where it.size <= 64
+
+test "the two readers agree on any characters" (text: ShortText) { expect_agreement("? p\n{text}") }
 
 // Drawn lines are seldom this large.
 test "the two readers agree on many choices, many brackets and many lines" {
   numbers = List.filled_by(300, number => "{number}")
-  lines = each("[{numbers.join("|")}]", "[a|b] ".repeat(12), numbers.join("\n"))
+  lines = each("[{numbers.join("|")}]", "[a|b] ".repeat(12), "[|]".repeat(100), numbers.join("\n"))
   expect_agreement("? p\n{lines}")
 }

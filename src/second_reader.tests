@@ -50,13 +50,13 @@ fn sentences(line: [Token]) -> List<Text>? {
   head = try plain_text(line[..open])
   tails = try sentences(line[close + 1..])
 
-  var found = List<Text>()
+  var found = Set<Text>()
   for choice in line[open + 1..close].split_where(token => token is :bar) {
     middle = try plain_text(choice)
-    for tail in tails { found.push("{head}{middle}{tail}") }
+    for tail in tails { found.put("{head}{middle}{tail}") }
   }
 
-  found
+  found.into_list()
 }
 
 fn plain_text(part: [Token]) -> Text? {
