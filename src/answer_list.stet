@@ -111,8 +111,6 @@ fn add_answer(edit exercises: List<Exercise>, answer: Str) {
   last = exercises.size - 1
   spec before = exercises
   exercises[last].answers.push(answer)
-  prove exercise_entries(exercises[last])
-    == exercise_entries(before[last]) + [Entry.sentence(answer.bytes)]
   prove entries_of(before) == entries_of(before[..last]) + exercise_entries(before[last])
   prove entries_of(exercises) == entries_of(exercises[..last]) + exercise_entries(exercises[last])
 }
