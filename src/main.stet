@@ -144,6 +144,10 @@ fn main() -> u8 {
   claim if report_exercise called { result != 0 }
   claim if report_exercise returned false { result == 3 }
 
+  // Unless the command line is refused, the list is read.
+  claim after cli.read<Options>(_, _, _, _, _) returned _ { read_list called }
+  claim cli.read<Options> called
+
   // Once the list is read, the quiz is printed once, and the exit code says how that went.
   claim io.write_stdout.calls.size <= 1 and write_or_report.calls.size <= 1
   claim after read_list(_) returned _ { io.write_stdout called }

@@ -54,6 +54,9 @@ pub fn approve(text: Str, exercise: Exercise, limits: Limits) {
       and (every line in text.lines()[1..] { line.char_count() <= limits.max_width })
       and any OldQuiz.read(quiz) returned found { quiz == text and is_exactly(found, exercise) })
 
+  // A text within the limits isn't refused without asking the reader.
+  claim if fits(text, limits) { OldQuiz.read(text) called }
+
   if not fits(text, limits) { fail Defect.over_limits }
 
   read_back = OldQuiz.read(text) catch e { fail Defect.unreadable(e.message) }
