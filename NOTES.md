@@ -7,6 +7,9 @@
   defined it in legacy/quiz_format.py, with brackets that don't nest.
 - **Should one exercise that doesn't fit hold back the others?** We say no: the others are written,
   it is reported with all of its answers, and the exit code says that the quiz is incomplete.
+- **How should we tell a mistyped prompt from an answer?** We only can below a blank line. Right below
+  an answer, a prompt whose `?` is missing or is another sign (`？`, `؟`) reads as one more answer,
+  and so do its sentences. So does one that's joined to a line with no mark between: `Yes? Nein`.
 
 ## Rules that must always hold
 1. A student is never marked right for a sentence that I didn't list.
@@ -36,4 +39,6 @@
 - The same list and options always give the same quiz.
 - A report has my own characters, with nothing escaped, just as the quiz does. That includes
   direction marks and control characters, which a terminal may act on.
-- A run that finishes ends with a line on standard error that counts the exercises written.
+- If a report can't be written, the rest of the quiz still is, and the exit code is 3.
+- A run that loses no output ends with a line on standard error that counts the exercises written,
+  unless the list or an option was refused.

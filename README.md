@@ -49,27 +49,36 @@ seconds. A million answers in one exercise took 25 seconds and 400 MB.
 ## What's proved and what's tested
 **Checked on every run, by a check that's proved exact and can't be skipped.** An exercise is printed
 only if it's within the limits, and the old reader expands it to the same prompt and the same
-sentences as the list: none added, and none lost.
+sentences as the list: none added, and none lost. The proof takes the old reader's word.
 
-**Proved.**
-- Every exercise that was read is either approved for printing or reported with all of its answers.
-  If any is reported, the exit code isn't 0.
-- Once the list is split into trimmed lines, reading it finds as many exercises as there are prompts,
-  and keeps every sentence, in order.
+**Proved,** for runs that aren't cut short by a crash or a signal.
+- The check uses the limits that the options give, and the list that was read.
+- Once the list's lines are trimmed, each sentence goes to the nearest prompt above it and to no
+  other. No prompt or sentence is lost, added, changed or reordered. A list is refused exactly when
+  its lines break the format, and then no quiz is printed and the exit code is 2.
+- Every exercise that was read is either in the quiz or reported. The bytes of a report are the
+  reason, and then the exercise's prompt and all of its answers, unchanged.
+- Once the list is read, the exit code is 3 if writing the quiz or a report failed. Otherwise it's 1
+  if an exercise was reported, and 0 if none was.
 
 **Only tested.**
-- The search: that it finds a fit, and a compact one. Tests hide random bracketed lines, give it
-  their sentences, and expect it to fit them in the same space.
-- The Python reader, whose word is taken for what a quiz accepts, and that it reads a whole quiz as
-  it reads the exercises one by one.
-- Splitting the list into lines, giving each sentence to the right prompt, and taking the limits
-  from the options.
+- The search: that it finds a fit, and a compact one, and doesn't crash. Tests hide random bracketed
+  lines, give it their sentences, and expect it to fit them in the same space.
+- The Python reader. It's compared with an independent reader on every text of up to four symbols,
+  and on drawn lines, both sound and damaged. Both readers follow the format that we defined.
+- That a whole quiz reads as its exercises do one by one, and has them in the list's order. Whole
+  runs on drawn lists are judged by the independent reader.
+- Which characters are trimmed from a line, and which count as invisible in front of a `?`. The
+  proofs take both from the code. A script sends every character that a line can hold into a quiz
+  and into a report.
+- Turning the command line into options, and their defaults.
 
 ## The code
 | In src/ | Job |
 |-|-|
-| main, answer_list | The command, and reading the teacher's list |
+| main, answer_list | The command, and reading and writing the teacher's list |
 | old_quiz, review | Calling the Python module, and comparing its expansions with the list |
 | writer, cover | Choosing a few lines that accept every answer |
 | growth, draft | Growing one line, a choice at a time, while every combination is listed |
 | variation, notation | Where two sentences differ, and how brackets are spelled |
+| second_reader.tests | The independent reader, which only tests use |
