@@ -50,6 +50,18 @@ test "a prompt or a blank line behind an invisible mark doesn't become an answer
   }
 }
 
+test "a prompt with another script's question mark doesn't become an answer" {
+  expect parse("? Ja\nYes\n{each("？", "؟", "\u{200f}؟")} Nein\nNo") fails InvalidList {
+    line_number: 3,
+    ..,
+  }
+}
+
+test "a sentence may open with a Spanish question mark, and end with any" {
+  answer = each("¿Qué?", "何？", "ماذا؟")
+  expect parse("? Was?\n{answer}") == [Exercise { prompt: "Was?", answers: [answer] }]
+}
+
 test "a sentence keeps its invisible marks" {
   answer = "\u{200f}מה?\u{200f}"
   expect parse("? Was?\n{answer}") == [Exercise { prompt: "Was?", answers: [answer] }]
