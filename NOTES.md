@@ -8,8 +8,8 @@
 - **Should one exercise that doesn't fit hold back the others?** We say no: the others are written,
   it is reported with all of its answers, and the exit code says that the quiz is incomplete.
 - **How should we tell a mistyped prompt from an answer?** We only can below a blank line. Right below
-  an answer, a prompt whose `?` is missing or is another sign (`？`, `؟`) reads as one more answer,
-  and so do its sentences. So does one that's joined to a line with no mark between: `Yes? Nein`.
+  an answer, a prompt whose `?` is missing reads as one more answer, and so do its sentences. So does
+  one that's joined to a line with no mark between: `Yes? Nein`.
 
 ## Rules that must always hold
 1. A student is never marked right for a sentence that I didn't list.
@@ -23,7 +23,8 @@
   can be joined end to end. A carriage return or a byte-order mark inside a line is refused.
 - Otherwise sentences are compared exactly: case, punctuation, inner spaces and the way an accent is
   encoded all count. A repeated sentence counts once.
-- Any line that starts with `?` is a prompt, so an answer can't start with one.
+- Any line that starts with `?` is a prompt, so an answer can't start with one. A line that starts
+  with another question mark, such as `？` or `؟`, is refused. An answer may start with `¿`.
 - A blank line ends an exercise, so that a prompt that lacks its `?` is refused and doesn't become
   an answer. An empty prompt and an exercise with no answers are refused too.
 - A line that would be a prompt or blank but for an invisible character, such as a direction mark, is

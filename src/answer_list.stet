@@ -3,14 +3,19 @@
 import unicode
 import ./old_quiz { Exercise }
 
-pub table Problem | message: Str {
-  no_prompt       | "this sentence isn't below a prompt; start each exercise with a ? line"
-  empty_prompt    | "the prompt is empty"
-  no_answers      | "the exercise has no answers"
-  carriage_return | "there's a carriage return inside the line"
-  byte_order_mark | "there's a byte-order mark inside the line; end each list with a line break"
-  disguised       | "this looks like a prompt or a blank line, but starts with an invisible mark"
+pub table Problem     | message: Str {
+  no_prompt           | "this sentence isn't below a prompt; start each exercise with a ? line"
+  empty_prompt        | "the prompt is empty"
+  no_answers          | "the exercise has no answers"
+  carriage_return     | "there's a carriage return inside the line"
+  byte_order_mark     | "there's a byte-order mark inside the line; end each list with a line break"
+  disguised           | "this looks like a prompt or a blank line, but starts with an invisible mark"
+  other_question_mark | "this looks like a prompt, but its question mark isn't the plain ?"
 }
+
+// Every other sign that Unicode calls a question mark, apart from those that open a sentence, as ¿.
+const other_question_marks = "\u{37e}\u{55e}\u{61f}\u{1367}\u{1945}\u{2047}\u{2049}\u{2753}\u{2754}"
+  + "\u{2cfa}\u{2cfb}\u{2e2e}\u{2e54}\u{a60f}\u{a6f7}\u{fe16}\u{fe56}\u{ff1f}\u{11143}\u{1fbc4}"
 
 pub data InvalidList { line_number: Int, problem: Problem }
 
@@ -63,6 +68,7 @@ spec fn is_well_formed(lines: [Str]) -> Bool {
 spec fn is_in_place(lines: [Str], index: Int) -> Bool {
   line = lines.get(index) else return false
   if line.has('\r') or line.contains("\u{feff}") { return false }
+  if starts_with_other_mark(line) { return false }
   if line.starts_with("?") {
     return line != "?" and index + 1 < lines.size and is_sentence(lines[index + 1])
   }
@@ -124,6 +130,7 @@ fn problem_at(lines: [Str], index: Size) -> Problem? {
   line = lines[index]
   if line.has('\r') { return :carriage_return }
   if line.contains("\u{feff}") { return :byte_order_mark }
+  if starts_with_other_mark(line) { return :other_question_mark }
   if line == "?" { return :empty_prompt }
   if is_prompt(line) and not (lines.get(index + 1) is some(next) and is_answer(next)) {
     return :no_answers
@@ -138,6 +145,11 @@ fn problem_at(lines: [Str], index: Size) -> Problem? {
   if is_answer(line) and not is_answer(visible_part(line)) { return :disguised }
 
   none
+}
+
+// A keyboard for Japanese or Arabic types its own question mark, where the teacher meant a prompt.
+fn starts_with_other_mark(line: Str) -> Bool {
+  visible_part(line).chars.first() is some(first) and other_question_marks.chars.has(first)
 }
 
 fn visible_part(line: Str) -> Str {

@@ -53,7 +53,7 @@ test "a prompt or a blank line behind an invisible mark doesn't become an answer
 test "a prompt with another script's question mark doesn't become an answer" {
   expect parse("? Ja\nYes\n{each("？", "؟", "\u{200f}؟")} Nein\nNo") fails InvalidList {
     line_number: 3,
-    ..,
+    problem: :other_question_mark,
   }
 }
 

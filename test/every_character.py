@@ -3,13 +3,13 @@
 
 import os
 import subprocess
+import sys
 
-# Line endings and the byte-order mark can't be inside a line, and UTF-8 has no surrogates.
-CHARACTERS = [
-    chr(code)
-    for code in range(0x110000)
-    if not 0xD800 <= code <= 0xDFFF and chr(code) not in "\n\r\ufeff"
-]
+sys.dont_write_bytecode = True
+from characters import ALL, is_question_mark
+
+# Line endings and the byte-order mark can't be inside a line.
+CHARACTERS = [c for c in ALL if c not in "\n\r\ufeff"]
 
 # Unicode's White_Space. Python's strip() would also take U+001C to U+001F.
 SPACES = "\t\v\f \x85\xa0\u1680\u2028\u2029\u202f\u205f\u3000" + "".join(
@@ -37,8 +37,8 @@ code, quiz, errors = run("".join(exercise(text, [text]) for text in texts), max_
 assert code == 0, ascii(errors[:1000])
 assert quiz == "\n".join(exercise(text, [escaped(text)]) for text in texts)
 
-# A report loses the spaces around an answer, and nothing else.
-answers = [f"{c}x{c}x{c}" for c in CHARACTERS if c != "?"]
+# A report loses the spaces around an answer, and nothing else. Only a question mark can't start one.
+answers = [f"{'x' if is_question_mark(c) else c}x{c}x{c}" for c in CHARACTERS]
 code, quiz, errors = run(exercise("p", answers), max_width=1)
 assert (code, quiz) == (1, ""), ascii(errors[:1000])
 assert f"\n{exercise('p', [answer.strip(SPACES) for answer in answers])}\n" in errors
