@@ -50,6 +50,19 @@ test "a prompt or a blank line behind an invisible mark doesn't become an answer
   }
 }
 
+test "a control character doesn't hide a prompt or a blank line" {
+  // Joining files with `copy` on Windows leaves a Ctrl-Z at the end.
+  expect parse("? Ja\nYes\n\u{1a}{each("? Nein\nNo", "")}") fails InvalidList {
+    line_number: 3,
+    problem: :disguised,
+  }
+}
+
+test "a list in UTF-16 is refused, even where its bytes are also UTF-8" {
+  list = "? Ja\nYes\n\n? Nein\nNo\n".chars.map(character => "{character}\u{0}").join("")
+  expect parse(list) fails InvalidList { line_number: 3, problem: :disguised }
+}
+
 test "a prompt with another script's question mark doesn't become an answer" {
   expect parse("? Ja\nYes\n{each("？", "؟", "\u{200f}؟")} Nein\nNo") fails InvalidList {
     line_number: 3,
