@@ -6,15 +6,10 @@ import subprocess
 import sys
 
 sys.dont_write_bytecode = True
-from characters import ALL, is_question_mark
+from characters import ALL, SPACES, is_question_mark
 
 # Line endings and the byte-order mark can't be inside a line.
 CHARACTERS = [c for c in ALL if c not in "\n\r\ufeff"]
-
-# Unicode's White_Space. Python's strip() would also take U+001C to U+001F.
-SPACES = "\t\v\f \x85\xa0\u1680\u2028\u2029\u202f\u205f\u3000" + "".join(
-    map(chr, range(0x2000, 0x200B))
-)
 
 
 def run(listed, max_width):

@@ -6,7 +6,7 @@ import subprocess
 import sys
 
 sys.dont_write_bytecode = True
-from characters import ALL, is_question_mark
+from characters import ALL, SPACES, is_invisible, is_question_mark
 
 
 def expect_refused(listed, line_number):
@@ -20,3 +20,9 @@ def expect_refused(listed, line_number):
 for mark in filter(is_question_mark, ALL):
     if mark != "?":
         expect_refused(f"? Ja\nYes\n{mark} Nein\nNo\n", line_number=3)
+
+# Spaces and byte-order marks are trimmed, which leaves a real prompt or blank line.
+for mark in filter(is_invisible, ALL):
+    if mark not in SPACES + "\n\r\ufeff":
+        expect_refused(f"? Ja\nYes\n{mark}? Nein\nNo\n", line_number=3)
+        expect_refused(f"? Ja\nYes\n{mark}\nNein\nNo\n", line_number=3)
