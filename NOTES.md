@@ -27,8 +27,8 @@
   with another question mark, such as `？` or `؟`, is refused. An answer may start with `¿`.
 - A blank line ends an exercise, so that a prompt that lacks its `?` is refused and doesn't become
   an answer. An empty prompt and an exercise with no answers are refused too.
-- A line that would be a prompt or blank but for an invisible character, such as a direction mark, is
-  refused. Anywhere else, such a character is part of the text.
+- A line that would be a prompt or blank but for an invisible character, such as a direction mark or
+  a control character, is refused. Anywhere else, such a character is part of the text.
 - Exercises keep their order, and two with the same prompt stay separate.
 - Brackets, bars and backslashes in a list are ordinary text, and are escaped in the quiz.
 - A line's width is its Unicode code points, with brackets and escapes. Prompts have no limit.

@@ -152,10 +152,13 @@ fn starts_with_other_mark(line: Str) -> Bool {
   visible_part(line).chars.first() is some(first) and other_question_marks.chars.has(first)
 }
 
-fn visible_part(line: Str) -> Str {
-  unicode.trim_where(line, character => {
-    character.is_space() or unicode.is_default_ignorable(character)
-  })
+fn visible_part(line: Str) -> Str { unicode.trim_where(line, is_invisible) }
+
+fn is_invisible(character: Char) -> Bool {
+  character.is_space()
+    or unicode.is_default_ignorable(character)
+    or unicode.category(character) is :control | :format
+    or character == '\u{2800}'  // the blank of Braille
 }
 
 // An exercise as the teacher would list it, with a blank line to end it.
