@@ -26,6 +26,10 @@ test "a list that is joined to the middle of a line is refused" {
   }
 }
 
+test "two lines with a word processor's line break between them don't become one sentence" {
+  expect parse("? Ja\nYes{each("\u{2028}", "\u{b}")}Yeah") fails InvalidList { line_number: 2, .. }
+}
+
 test "an empty list has no exercises" { expect parse(each("", "\n \n")).is_empty() }
 
 test "a mistake is reported with its line" {
