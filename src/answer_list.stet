@@ -68,7 +68,7 @@ spec fn is_well_formed(lines: [Str]) -> Bool {
 spec fn is_in_place(lines: [Str], index: Int) -> Bool {
   line = lines.get(index) else return false
   if line.has('\r') or line.contains("\u{feff}") { return false }
-  if starts_with_other_mark(line) { return false }
+  if line.chars.any(is_other_break) or starts_with_other_mark(line) { return false }
   if line.starts_with("?") {
     return line != "?" and index + 1 < lines.size and is_sentence(lines[index + 1])
   }
@@ -145,6 +145,11 @@ fn problem_at(lines: [Str], index: Size) -> Problem? {
   if is_answer(line) and not is_answer(visible_part(line)) { return :disguised }
 
   none
+}
+
+// Besides CR and LF, these are the characters at which an editor may start a new line.
+fn is_other_break(character: Char) -> Bool {
+  character is '\u{b}' | '\u{c}' | '\u{1c}'..='\u{1e}' | '\u{85}' | '\u{2028}' | '\u{2029}'
 }
 
 // A keyboard for Japanese or Arabic types its own question mark, where the teacher meant a prompt.

@@ -23,3 +23,7 @@ def is_invisible(character):
     return unicodedata.category(character) in ("Cc", "Cf") or name.endswith(
         ("HANGUL FILLER", "PATTERN BLANK")
     )
+
+
+def is_line_break(character):
+    return len(f"a{character}b".splitlines()) == 2

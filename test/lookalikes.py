@@ -6,7 +6,7 @@ import subprocess
 import sys
 
 sys.dont_write_bytecode = True
-from characters import ALL, SPACES, is_invisible, is_question_mark
+from characters import ALL, SPACES, is_invisible, is_line_break, is_question_mark
 
 
 def expect_refused(listed, line_number):
@@ -26,3 +26,9 @@ for mark in filter(is_invisible, ALL):
     if mark not in SPACES + "\n\r\ufeff":
         expect_refused(f"? Ja\nYes\n{mark}? Nein\nNo\n", line_number=3)
         expect_refused(f"? Ja\nYes\n{mark}\nNein\nNo\n", line_number=3)
+
+# Lines that an editor may show apart mustn't become one sentence, or one prompt.
+for mark in filter(is_line_break, ALL):
+    if mark != "\n":
+        expect_refused(f"? Ja\nYes{mark}? Nein\nNo\n", line_number=2)
+        expect_refused(f"? Ja{mark}Yes\nYeah\n", line_number=1)
