@@ -20,7 +20,8 @@
 
 ## Other rules
 - A list is UTF-8. CR LF, and the spaces and byte-order marks around any line, are ignored, so lists
-  can be joined end to end. A carriage return or a byte-order mark inside a line is refused.
+  can be joined end to end. A byte-order mark inside a line is refused, and so is any other kind of
+  line break there: a carriage return, a page break, or a word processor's soft one.
 - Otherwise sentences are compared exactly: case, punctuation, inner spaces and the way an accent is
   encoded all count. A repeated sentence counts once.
 - Any line that starts with `?` is a prompt, so an answer can't start with one. A line that starts

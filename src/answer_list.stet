@@ -8,6 +8,7 @@ pub table Problem     | message: Str {
   empty_prompt        | "the prompt is empty"
   no_answers          | "the exercise has no answers"
   carriage_return     | "there's a carriage return inside the line"
+  other_break         | "there's a soft line break or a page break inside the line; use a plain line break"
   byte_order_mark     | "there's a byte-order mark inside the line; end each list with a line break"
   disguised           | "this looks like a prompt or a blank line, but starts with an invisible mark"
   other_question_mark | "this looks like a prompt, but its question mark isn't the plain ?"
@@ -129,6 +130,7 @@ fn problem_at(lines: [Str], index: Size) -> Problem? {
 
   line = lines[index]
   if line.has('\r') { return :carriage_return }
+  if line.chars.any(is_other_break) { return :other_break }
   if line.contains("\u{feff}") { return :byte_order_mark }
   if starts_with_other_mark(line) { return :other_question_mark }
   if line == "?" { return :empty_prompt }

@@ -27,7 +27,10 @@ test "a list that is joined to the middle of a line is refused" {
 }
 
 test "two lines with a word processor's line break between them don't become one sentence" {
-  expect parse("? Ja\nYes{each("\u{2028}", "\u{b}")}Yeah") fails InvalidList { line_number: 2, .. }
+  expect parse("? Ja\nYes{each("\u{2028}", "\u{b}")}Yeah") fails InvalidList {
+    line_number: 2,
+    problem: :other_break,
+  }
 }
 
 test "an empty list has no exercises" { expect parse(each("", "\n \n")).is_empty() }
@@ -101,7 +104,7 @@ table Phrase | text: Str {
   word       | "Yes"
   question   | "Why  not ?"
   hebrew     | "\u{200f}כן\u{200f}"
-  separated  | "a\u{2028}? b"
+  separated  | "a\t? b"
 }
 
 data TypedLine { before: Padding, phrase: Phrase, after: Padding, has_return: Bool }

@@ -80,7 +80,7 @@ test "the limits are 4 lines of 80 characters, and each option changes its own" 
 
 test "a report has the teacher's own characters" with scenarios {
   with_tool(() => {
-    text = each("כן\u{200f}", "\u{202b}نعم\u{202c}", "a\u{2028}b", "a\u{1b}b", "a\u{0}b", `\xe2`)
+    text = each("כן\u{200f}", "\u{202b}نعم\u{202c}", "a\u{9b}b", "a\u{1b}b", "a\u{0}b", `\xe2`)
     exercise = "? {text}\n{text}\nx\n"
     expect run_command("--max-width 1", input: exercise) == CommandResult {
       exit_code: 1,

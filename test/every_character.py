@@ -6,10 +6,10 @@ import subprocess
 import sys
 
 sys.dont_write_bytecode = True
-from characters import ALL, SPACES, is_question_mark
+from characters import ALL, SPACES, is_line_break, is_question_mark
 
-# Line endings and the byte-order mark can't be inside a line.
-CHARACTERS = [c for c in ALL if c not in "\n\r\ufeff"]
+# Line breaks and the byte-order mark can't be inside a line.
+CHARACTERS = [c for c in ALL if not is_line_break(c) and c != "\ufeff"]
 
 
 def run(listed, max_width):
@@ -34,6 +34,7 @@ assert quiz == "\n".join(exercise(text, [escaped(text)]) for text in texts)
 
 # A report loses the spaces around an answer, and nothing else. Only a question mark can't start one.
 answers = [f"{'x' if is_question_mark(c) else c}x{c}x{c}" for c in CHARACTERS]
+answers += [f"{c}x{c}" for c in SPACES if is_line_break(c)]
 code, quiz, errors = run(exercise("p", answers), max_width=1)
 assert (code, quiz) == (1, ""), ascii(errors[:1000])
 assert f"\n{exercise('p', [answer.strip(SPACES) for answer in answers])}\n" in errors
