@@ -24,6 +24,12 @@ test "an optional word takes the space after it, where there is one" {
   expect folded(expansions([line])) == [line]
 }
 
+test "choices come in the order of the list, even if it's not a tidy one" {
+  answers = expansions(["I see the dog\nYou see the fox\nYou see the cat\nWe see the cat"])
+    + expansions(["We see the dog\nYou see the dog\nI see the fox\nI see the cat\nWe see the fox"])
+  expect folded(answers) == ["[I|You|We] see the [dog|fox|cat]"]
+}
+
 test "an article stays with its noun" {
   expect folded(["Ich sehe den Hund.", "Ich sehe die Katze.", "Ich sehe das Pferd."])
     == ["Ich sehe [den Hund|die Katze|das Pferd]."]
