@@ -1,4 +1,5 @@
 // These tests write exercises and read them back with the real Python module.
+import random
 import ./old_quiz { OldQuiz }
 
 const usual = Limits { max_lines: 4, max_width: 80 }
@@ -100,6 +101,34 @@ test "answers that came from a few lines fit in as many lines, no wider" (patter
   lines = patterns.map(pattern => spelled(pattern))
   max_width = lines.map(line => line.size).max() else panic("there's at least one line")
   _ = folded(expansions(lines), Limits { max_lines: lines.size, max_width })
+}
+
+// Where the list first has a sentence that `line` accepts.
+fn first_listed(line: Str, answers: [Text]) -> Int {
+  accepted = expansions([line])
+  answers.find_where(answer => accepted.has(answer)) else panic("a line accepts listed sentences")
+}
+
+test "lines and choices come in the order in which the list first uses them" (
+  patterns: Patterns,
+  seed: u64,
+) {
+  var answers = expansions(patterns.map(pattern => spelled(pattern))), rng = random.new(seed)
+  rng.shuffle(edit answers)
+  lines = folded(answers, Limits { max_lines: 8, max_width: 200 })
+  expect lines.map(line => first_listed(line, answers)).is_sorted()
+
+  for line in lines {
+    for open, byte in line.bytes {
+      if byte != '[' { continue }
+      close = open + line[open..].find_or_end(']')
+      ranks = line[open + 1..close].split('|').map(choice => {
+        (choice.is_empty(), first_listed("{line[..open]}{choice}{line[close + 1..]}", answers))
+      })
+
+      expect ranks.is_sorted()
+    }
+  }
 }
 
 type Texts = List<Text> where 1 <= it.size <= 5
