@@ -178,15 +178,30 @@ pub fn Draft.tidy_spaces(edit self) {
 // Writes the line. Choices follow the order of the teacher's list, but an empty one comes last.
 pub fn Draft.written(self, listed: Set<Text>) -> Text {
   var line = "", at = 0
-  for group in @groups {
-    choices = group.choices.sorted_by(choice => {
-      sentence = "{@seed[..group.start]}{choice}{@seed[group.end..]}"
-      (choice.is_empty(), listed.position(sentence) else panic("every combination is listed"))
-    })
-
-    line.add(notation.escape(@seed[at..group.start]) + notation.choices(choices))
+  for index, group in @groups {
+    line.add(notation.escape(@seed[at..group.start]) + notation.choices(@in_order(index, listed)))
     at = group.end
   }
 
   line + notation.escape(@seed[at..])
+}
+
+// A group's choices, in the order in which the list first uses them.
+fn Draft.in_order(self, index: Size, listed: Set<Text>) -> List<Text> {
+  group = @groups[index]
+  heads = @expand(0, @groups[..index], group.start)
+  tails = @expand(group.end, @groups[index + 1..], @seed.size)
+  ranked = group.choices.map(choice => {
+    var first = listed.size
+    for head in heads {
+      for tail in tails {
+        position = listed.position("{head}{choice}{tail}") else panic("every combination is listed")
+        first = min(first, position)
+      }
+    }
+
+    (choice.is_empty(), first, choice)
+  })
+
+  ranked.sorted().map(((_, _, choice)) => choice)
 }
