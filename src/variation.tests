@@ -16,6 +16,12 @@ test "words aren't cut, even at an apostrophe, a hyphen or an accent" {
   expect shown("le cafe\u{301}", "le cafe") == ["le [cafe\u{301}|cafe]"]
 }
 
+test "a typeset hyphen or apostrophe holds a word together too" {
+  joiner = each("\u{2011}", "\u{ad}", "·", "‘")
+  expect shown("un grand{joiner}père", "un beau{joiner}père")
+    == ["un [grand{joiner}père|beau{joiner}père]"]
+}
+
 test "an optional word can take the space on either side" {
   expect shown("a big dog", "a dog") == ["a [big |]dog", "a[ big|] dog"]
 }
