@@ -27,3 +27,11 @@ def is_invisible(character):
 
 def is_line_break(character):
     return len(f"a{character}b".splitlines()) == 2
+
+
+def joins_words(character):
+    return re.fullmatch(
+        r"(?!TAG ).*(HYPHEN|HYPHEN-MINUS|APOSTROPHE|MAQAF|GERESH|GERSHAYIM)"
+        r"|(LEFT|RIGHT) SINGLE QUOTATION MARK|MIDDLE DOT|WORD JOINER",
+        unicodedata.name(character, ""),
+    )

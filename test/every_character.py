@@ -6,7 +6,7 @@ import subprocess
 import sys
 
 sys.dont_write_bytecode = True
-from characters import ALL, SPACES, is_line_break, is_question_mark
+from characters import ALL, SPACES, is_line_break, is_question_mark, joins_words
 
 # Line breaks and the byte-order mark can't be inside a line.
 CHARACTERS = [c for c in ALL if not is_line_break(c) and c != "\ufeff"]
@@ -38,3 +38,10 @@ answers += [f"{c}x{c}" for c in SPACES if is_line_break(c)]
 code, quiz, errors = run(exercise("p", answers), max_width=1)
 assert (code, quiz) == (1, ""), ascii(errors[:1000])
 assert f"\n{exercise('p', [answer.strip(SPACES) for answer in answers])}\n" in errors
+
+# Brackets don't cut a word at any hyphen or apostrophe.
+pairs = [(f"a{c}b", f"a{c}c") for c in CHARACTERS if joins_words(c)]
+listed = "".join(exercise("p", [f"I can see {word}." for word in pair]) for pair in pairs)
+code, quiz, errors = run(listed, max_width=80)
+assert code == 0, ascii(errors[:1000])
+assert quiz == "\n".join(exercise("p", [f"I can see [{a}|{b}]."]) for a, b in pairs), ascii(quiz)
