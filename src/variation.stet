@@ -5,6 +5,14 @@ import unicode
 // the search a hundred times slower there.
 const slides_per_end = 4
 
+// The signs that hold a word together, in any script. U+2060 is the invisible word joiner.
+const apostrophes = "'‘’\u{55a}\u{5f3}\u{5f4}\u{ff07}"
+
+const hyphens = "-\u{ad}\u{58a}\u{5be}\u{1400}\u{1806}\u{2010}\u{2011}\u{2e17}\u{2e40}\u{2e5d}"
+  + "\u{30a0}\u{fe63}\u{ff0d}"
+
+const joiners = Set.of("{apostrophes}{hyphens}·\u{2060}".char_list())
+
 // `can_cut[i]` says whether a bracket may stand before byte i, or at the end.
 pub type Sentence { pub readonly text: Text, can_cut: List<Bool> }
   where can_cut.size == text.size + 1
@@ -27,7 +35,7 @@ pub fn Sentence.new(text: Str) -> Sentence {
 
 // In a script that has no spaces we can't see where words end, so each character stands alone.
 fn is_word_character(character: Char) -> Bool {
-  if character is '\'' | '’' | '-' { return true }
+  if joiners.has(character) { return true }
 
   (unicode.is_letter(character) or unicode.is_digit(character))
     and unicode.script(character) is not :han | :hiragana | :katakana | :thai | :lao | :khmer
