@@ -38,6 +38,11 @@ fn fits(text: Str, limits: Limits) -> Bool {
     and lines[1..].all(line => line.char_count() <= limits.max_width)
 }
 
+spec fn is_within(text: Str, limits: Limits) -> Bool {
+  1 <= text.lines().size <= 1 + limits.max_lines
+    and every line in text.lines()[1..] { line.char_count() <= limits.max_width }
+}
+
 // What the reader found is this one exercise, with no sentence added or lost.
 pub spec fn is_exactly(read_back: [Exercise], exercise: Exercise) -> Bool {
   read_back.size == 1
@@ -49,13 +54,11 @@ pub spec fn is_exactly(read_back: [Exercise], exercise: Exercise) -> Bool {
 // Fails with a Defect unless `text` is this exercise and is within the limits.
 pub fn approve(text: Str, exercise: Exercise, limits: Limits) {
   claim succeeds
-    == (text.lines().size >= 1
-      and text.lines().size <= 1 + limits.max_lines
-      and (every line in text.lines()[1..] { line.char_count() <= limits.max_width })
+    == (is_within(text, limits)
       and any OldQuiz.read(quiz) returned found { quiz == text and is_exactly(found, exercise) })
 
   // A text within the limits isn't refused without asking the reader.
-  claim if fits(text, limits) { OldQuiz.read(text) called }
+  claim if is_within(text, limits) { OldQuiz.read(text) called }
 
   if not fits(text, limits) { fail Defect.over_limits }
 
