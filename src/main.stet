@@ -29,6 +29,22 @@ type NotUtf8 {}
 
 fn read_list(file: cli.File?) -> List<Exercise> {
   claim before io.reader_or_stdin(path) { path == file?.path() }
+
+  // The input is read once and in full, so no part of it is skipped.
+  claim never uses files except [io.reader_or_stdin, io.Reader.read_all]
+  claim never uses Stdin except [io.reader_or_stdin, io.Reader.read_all]
+  claim io.Reader.read_all.calls.size <= 1
+  claim before io.Reader.read_all(_, max_bytes) { max_bytes == system.no_limit }
+
+  // It's refused only if it can't be read, isn't UTF-8 or is malformed.
+  claim if fails {
+    io.reader_or_stdin failed _
+      or io.Reader.read_all failed _
+      or any io.Reader.read_all(_, _) returned contents {
+        if contents.utf8() is some(list) { answer_list.parse(list) failed _ }
+      }
+  }
+
   claim if succeeds {
     any io.Reader.read_all(_, _) returned contents {
       contents.utf8() is some(list) and answer_list.parse(list) returned result
