@@ -7,9 +7,14 @@
   defined it in legacy/quiz_format.py, with brackets that don't nest.
 - **Should one exercise that doesn't fit hold back the others?** We say no: the others are written,
   it is reported with all of its answers, and the exit code says that the quiz is incomplete.
-- **How should we tell a mistyped prompt from an answer?** We only can below a blank line. Right below
-  an answer, a prompt whose `?` is missing reads as one more answer, and so do its sentences. So does
-  one that's joined to a line with no mark between: `Yes? Nein`.
+- **Should a list have to mark where each exercise ends?** Right below an answer, a prompt whose `?`
+  is missing reads as one more answer, and so do its sentences. So does one that's joined to a line
+  with no break between: `Yes? Nein`. Both look just like real answers, so we accept them. A mark in
+  front of every answer would catch the first, at the cost of more typing.
+- **May brackets cut a word when nothing else fits?** We say no, since the spec speaks of phrases and
+  words. So `Katze` and `Katzen` are reported for one line of 10 characters, though `Katze[n|]` fits.
+- **Should a report spell out control characters?** We say no, so that it can be pasted back into the
+  list. But a terminal acts on them, which matters if lists come from strangers.
 
 ## Rules that must always hold
 1. A student is never marked right for a sentence that I didn't list.
@@ -33,11 +38,12 @@
 - Exercises keep their order, and two with the same prompt stay separate.
 - Brackets, bars and backslashes in a list are ordinary text, and are escaped in the quiz.
 - A line's width is its Unicode code points, with brackets and escapes. Prompts have no limit.
-- Brackets never cut a word, even at an apostrophe or a hyphen, and even if that would make it fit.
-  In scripts without spaces, such as Japanese or Thai, they may stand between any two characters.
+- Brackets never cut a word, even at an apostrophe, a hyphen or a middle dot. They may cut a number
+  at its comma or point. In scripts without spaces, such as Japanese or Thai, they may stand between
+  any two characters.
 - Among the fits that it finds, the writer takes the one with the fewest characters.
-- Lines may accept some of the same sentences. They and their choices follow the list's order, except
-  that an empty choice comes last.
+- Lines may accept some of the same sentences. They and their choices come in the order in which the
+  list first uses them, except that an empty choice comes last.
 - The same list and options always give the same quiz.
 - A report has my own characters, with nothing escaped, just as the quiz does. That includes
   direction marks and control characters, which a terminal may act on.

@@ -39,12 +39,15 @@ reason and all of its answers. Try `tmp/main --max-lines 1 --max-width 30 exampl
 |-|-|
 | 0 | Every exercise was written. |
 | 1 | Some were reported, and the rest were written. |
-| 2 | An option is wrong, or the list is unreadable or malformed. Nothing was written. |
+| 2 | A wrong option, an unreadable or malformed list, or no main.foreign. Nothing was written. |
 | 3 | The quiz or a report couldn't be written in full. |
+| 101 | The program crashed, its Python process was killed, or the help couldn't be printed. |
 
 The search is a heuristic. Its lines may not be the shortest, and "found no way to fit" doesn't
 prove that there is none. A usual exercise takes well under a second, and giving up takes some
-seconds. A million answers in one exercise took 25 seconds and 400 MB.
+seconds. A million answers in one exercise took 25 seconds and 400 MB. With limits far above the
+usual ones, the time can grow with the square of an exercise's answers: 16,000 unrelated ones took
+16 seconds with `--max-lines 1000000`.
 
 ## What's proved and what's tested
 **Checked on every run, by a check that's proved exact and can't be skipped.** An exercise is printed
@@ -53,6 +56,8 @@ sentences as the list: none added, and none lost. The proof takes the old reader
 
 **Proved,** for runs that aren't cut short by a crash or a signal.
 - The check uses the limits that the options give, and the list that was read.
+- The input is read once, with no limit on its size. It's refused only if it can't be read, isn't
+  UTF-8 or is malformed.
 - Once the list's lines are trimmed, each sentence goes to the nearest prompt above it and to no
   other. No prompt or sentence is lost, added, changed or reordered. A list is refused exactly when
   its lines break the format, and then no quiz is printed and the exit code is 2.
@@ -68,9 +73,11 @@ sentences as the list: none added, and none lost. The proof takes the old reader
   and on drawn lines, both sound and damaged. Both readers follow the format that we defined.
 - That a whole quiz reads as its exercises do one by one, and has them in the list's order. Whole
   runs on drawn lists are judged by the independent reader.
-- Which characters are trimmed from a line, and which count as invisible in front of a `?`. The
-  proofs take both from the code. A script sends every character that a line can hold into a quiz
-  and into a report.
+- Which characters are trimmed from a line, and which count as invisible, as line breaks or as other
+  question marks. The proofs take those from the code. One script tries each character of those kinds
+  in Python's Unicode tables, and another sends every character that a line can hold into a quiz and
+  into a report.
+- That brackets keep words whole, and the order of lines and choices.
 - Turning the command line into options, and their defaults.
 
 ## The code

@@ -47,7 +47,6 @@ test "the writer gives each answer a line, and the reader gets them back" {
 }
 
 // What the old reader finds, sorted. Repeats are left in, since it promises to have none.
-// caught.
 fn old_reading(quiz: Str) -> List<Exercise>? {
   exercises = OldQuiz.read(quiz) catch e {
     expect e.message.contains("FormatError")

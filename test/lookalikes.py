@@ -16,12 +16,12 @@ def expect_refused(listed, line_number):
     assert result.stderr.startswith(b"fold-answers: line %d: " % line_number), result.stderr
 
 
-# In each of these lists, "No" mustn't become an answer to "Ja".
+# "No" mustn't become an answer to "Ja" when its prompt has another question mark.
 for mark in filter(is_question_mark, ALL):
     if mark != "?":
         expect_refused(f"? Ja\nYes\n{mark} Nein\nNo\n", line_number=3)
 
-# Spaces and byte-order marks are trimmed, which leaves a real prompt or blank line.
+# Nor behind an invisible mark. Spaces and byte-order marks are trimmed, so they hide nothing.
 for mark in filter(is_invisible, ALL):
     if mark not in SPACES + "\n\r\ufeff":
         expect_refused(f"? Ja\nYes\n{mark}? Nein\nNo\n", line_number=3)
