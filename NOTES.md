@@ -1,20 +1,10 @@
 # Notes
 
 ## Open questions
-- **How few and how short are the quiz's lines?** The spec gives no numbers. We take 4 lines of 80
-  characters for each exercise, and options change both.
-- **What does the quiz format look like?** The spec only says that it has bracketed choices. We
-  defined it in legacy/quiz_format.py, with brackets that don't nest.
-- **Should one exercise that doesn't fit hold back the others?** We say no: the others are written,
-  it is reported with all of its answers, and the exit code says that the quiz is incomplete.
-- **Should a list have to mark where each exercise ends?** Right below an answer, a prompt whose `?`
-  is missing reads as one more answer, and so do its sentences. So does one that's joined to a line
-  with no break between: `Yes? Nein`. Both look just like real answers, so we accept them. A mark in
-  front of every answer would catch the first, at the cost of more typing.
-- **May brackets cut a word when nothing else fits?** We say no, since the spec speaks of phrases and
-  words. So `Katze` and `Katzen` are reported for one line of 10 characters, though `Katze[n|]` fits.
-- **Should a report spell out control characters?** We say no, so that it can be pasted back into the
-  list. But a terminal acts on them, which matters if lists come from strangers.
+- **Must the space after a mark's `!` be a plain one?** We say yes, since any other line that starts
+  with `!` is an answer. So `!` and then a tab, a no-break space or an invisible character gives an
+  answer, though it may look like a mark, and the sentence that it names can still be suggested.
+  Should such a line be refused?
 
 ## Rules that must always hold
 1. A student is never marked right for a sentence that I didn't list.
@@ -22,6 +12,9 @@
 3. An exercise never has more lines, or longer ones, than the quiz allows.
 4. If my answers don't fit, I'm told, and get all of them back. No exercise vanishes or is cut down.
 5. Nothing is written until the old reader has expanded it and it matches my list.
+6. Advice is true: if I follow any one remedy and run again, that exercise is written.
+7. A sentence that I marked wrong is never suggested or accepted.
+8. A suggestion never reaches a quiz until I list it myself.
 
 ## Other rules
 - A list is UTF-8. CR LF, and the spaces and byte-order marks around any line, are ignored, so lists
@@ -33,20 +26,35 @@
   with another question mark, such as `？` or `؟`, is refused. An answer may start with `¿`.
 - A blank line ends an exercise, so that a prompt that lacks its `?` is refused and doesn't become
   an answer. An empty prompt and an exercise with no answers are refused too.
-- A line that would be a prompt or blank but for an invisible character, such as a direction mark or
-  a control character, is refused. Anywhere else, such a character is part of the text.
+- A line that would be a prompt, a mark or blank but for an invisible character at its start, such as
+  a direction mark or a control character, is refused. Anywhere else, such a character is part of
+  the text.
+- A mark's sentence is trimmed and compared as answers are, and is wrong for that exercise alone. A
+  `!` with nothing after it is an answer.
+- A mark outside any exercise is refused, and so is an exercise that has only marks. So is one that
+  has a sentence both listed and marked, at the first line that contradicts an earlier one.
 - Exercises keep their order, and two with the same prompt stay separate.
 - Brackets, bars and backslashes in a list are ordinary text, and are escaped in the quiz.
 - A line's width is its Unicode code points, with brackets and escapes. Prompts have no limit.
-- Brackets never cut a word, even at an apostrophe, a hyphen or a middle dot. They may cut a number
-  at its comma or point. In scripts without spaces, such as Japanese or Thai, they may stand between
-  any two characters.
+- Brackets don't nest. They never cut a word, even at an apostrophe, a hyphen or a middle dot, or when
+  nothing else fits. They may cut a number at its comma or point. In scripts without spaces, such as
+  Japanese or Thai, they may stand between any two characters.
 - Among the fits that it finds, the writer takes the one with the fewest characters.
 - Lines may accept some of the same sentences. They and their choices come in the order in which the
   list first uses them, except that an empty choice comes last.
-- The same list and options always give the same quiz.
-- A report has my own characters, with nothing escaped, just as the quiz does. That includes
+- The same list and options always give the same quiz, and the same advice.
+- Reports and advice have my own characters, with nothing escaped, just as the quiz does. That includes
   direction marks and control characters, which a terminal may act on.
+- A report has the exercise's marks below its answers, in their order.
 - If a report can't be written, the rest of the quiz still is, and the exit code is 3.
 - A run that loses no output ends with a line on standard error that counts the exercises written,
-  unless the list or an option was refused.
+  unless the list or an option was refused. If any was reported, that line mentions `--advise`. With
+  `--advise`, it counts the exercises that fit.
+- Advice has a block for each exercise that would be reported, in the list's order. At one less than
+  a limit that it names, the exercise is reported. A limit that can't help is left out.
+- Advice suggests as few sentences as it can find, and ten at most, in code point order. Without any
+  one of them, the exercise is still reported. Among equally few, it prefers those that give the
+  shortest lines.
+- A suggestion isn't already listed, and has only words from that exercise's answers. In a script
+  without spaces, each character counts as a word. Once it's pasted, it reads as that same answer, so
+  it never looks like a prompt or a mark, or has a space at either end.
