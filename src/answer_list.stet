@@ -1,5 +1,6 @@
 // Reads and writes the teacher's list. Each exercise is a prompt after a question mark, and then
-// its accepted sentences, one on each line. Brackets mean nothing here.
+// its accepted sentences, one on each line. Among them, a mark such as `! I has a car.` names a
+// sentence that's wrong. Brackets mean nothing here.
 import unicode
 import ./old_quiz { Exercise }
 
@@ -12,6 +13,10 @@ pub table Problem     | message: Str {
   byte_order_mark     | "there's a byte-order mark inside the line; end each list with a line break"
   disguised           | "this looks like a prompt or a blank line, but starts with an invisible mark"
   other_question_mark | "this looks like a prompt, but its question mark isn't the plain ?"
+  stray_mark          | "this ! line isn't in an exercise; put it among the exercise's answers"
+  disguised_mark      | "this looks like a ! line, but starts with an invisible character"
+  only_marks          | "the exercise has no answers, only sentences that are marked wrong"
+  listed_and_wrong    | "this sentence is both listed as an answer and marked wrong"
 }
 
 // Every other sign that Unicode calls a question mark, apart from those that open a sentence, as ¿.
@@ -20,12 +25,31 @@ const other_question_marks = "\u{37e}\u{55e}\u{61f}\u{1367}\u{1945}\u{2047}\u{20
 
 pub data InvalidList { line_number: Int, problem: Problem }
 
-pub fn parse(list: Str) -> List<Exercise> {
-  // Each sentence goes to the nearest prompt above it, and to no other.
-  claim if succeeds { entries_of(result) == entries_in(trimmed_lines(list)) }
-  claim succeeds == is_well_formed(trimmed_lines(list))
+// An exercise as the list has it.
+pub data Listed {
+  line_number: Int,  // of the prompt
+  exercise: Exercise,
+  wrong: List<Text> = [],  // the sentences that are marked wrong, which aren't answers
+}
 
-  group_lines(trimmed_lines(list))
+pub fn parse(list: Str) -> List<Listed> {
+  // Each answer and each mark goes to the nearest prompt above it, and to no other.
+  claim if succeeds { is_grouping(result, trimmed_lines(list)) }
+  claim if succeeds {
+    every listed in result { is_consistent(listed) }
+  }
+
+  // A list is refused only if a line is out of place, or an exercise's marks make no sense.
+  claim succeeds
+    == (is_well_formed(trimmed_lines(list)) and any group_lines(_) returned grouped {
+      is_grouping(grouped, trimmed_lines(list))
+        and every listed in grouped { is_consistent(listed) }
+    })
+
+  lines = trimmed_lines(list)
+  exercises = group_lines(lines)
+  for listed in exercises { check_marks(listed, lines) }
+  exercises
 }
 
 fn trimmed_lines(list: Str) -> List<Str> { list.lines().map(line => trimmed(line)) }
@@ -36,28 +60,44 @@ fn trimmed(line: Str) -> Str {
 }
 
 spec fn answers_in(lines: [Str]) -> [Text] {
-  lines.filter(line => line != "" and not line.starts_with("?")).map(line => "{line}")
+  lines.filter(line => is_sentence(line) and not line.starts_with("! ")).map(line => "{line}")
 }
 
 spec type Entry = prompt([u8]) | sentence([u8])
 
-// What the teacher wrote, from top to bottom.
-spec fn entries_in(lines: [Str]) -> [Entry] { lines.flat_map(line => line_entries(line)) }
+// Answers and marks may be mixed, so each kind is compared with the prompts alone.
+spec fn is_grouping(exercises: [Listed], lines: [Str]) -> Bool {
+  entries_of(exercises, false) == entries_in(lines, false)
+    and entries_of(exercises, true) == entries_in(lines, true)
+}
 
-spec fn line_entries(line: Str) -> [Entry] {
+// What the teacher wrote, from top to bottom: the prompts, and either the marks or the answers.
+spec fn entries_in(lines: [Str], are_marks: Bool) -> [Entry] {
+  lines.flat_map(line => line_entries(line, are_marks))
+}
+
+spec fn line_entries(line: Str, are_marks: Bool) -> [Entry] {
   if line == "" { return [] }
   if line.starts_with("?") { return [:prompt(unicode.trim(line[1..]).bytes)] }
-  [:sentence(line.bytes)]
+  if line.starts_with("! ") != are_marks { return [] }
+  if are_marks { [:sentence(trimmed(line[2..]).bytes)] } else { [:sentence(line.bytes)] }
 }
 
-// Each prompt, followed by its own answers. Moving an answer to another prompt changes this.
-spec fn entries_of(exercises: [Exercise]) -> [Entry] {
-  exercises.flat_map(exercise => exercise_entries(exercise))
+// Each prompt, followed by its own sentences. Moving a sentence to another prompt changes this.
+spec fn entries_of(exercises: [Listed], are_marks: Bool) -> [Entry] {
+  exercises.flat_map(listed => exercise_entries(listed, are_marks))
 }
 
-spec fn exercise_entries(exercise: Exercise) -> [Entry] {
-  [Entry.prompt(exercise.prompt.bytes)]
-    + exercise.answers.map(answer => Entry.sentence(answer.bytes))
+spec fn exercise_entries(listed: Listed, are_marks: Bool) -> [Entry] {
+  sentences = if are_marks { listed.wrong } else { listed.exercise.answers }
+  [Entry.prompt(listed.exercise.prompt.bytes)]
+    + sentences.map(sentence => Entry.sentence(sentence.bytes))
+}
+
+// It has answers, and none of them is marked wrong.
+pub spec fn is_consistent(listed: Listed) -> Bool {
+  not listed.exercise.answers.is_empty()
+    and every answer in listed.exercise.answers { not listed.wrong.has(answer) }
 }
 
 spec fn is_sentence(line: Str) -> Bool { line != "" and not line.starts_with("?") }
@@ -70,6 +110,7 @@ spec fn is_in_place(lines: [Str], index: Int) -> Bool {
   line = lines.get(index) else return false
   if line.has('\r') or line.contains("\u{feff}") { return false }
   if line.chars.any(is_other_break) or starts_with_other_mark(line) { return false }
+  if visible_part(line).starts_with("! ") and not line.starts_with("! ") { return false }
   if line.starts_with("?") {
     return line != "?" and index + 1 < lines.size and is_sentence(lines[index + 1])
   }
@@ -77,21 +118,22 @@ spec fn is_in_place(lines: [Str], index: Int) -> Bool {
   line == "" or (index > 0 and lines[index - 1] != "" and is_sentence(visible_part(line)))
 }
 
-fn group_lines(lines: [Str]) -> List<Exercise> {
-  claim if succeeds { entries_of(result) == entries_in(lines) }
+fn group_lines(lines: [Str]) -> List<Listed> {
+  claim if succeeds { is_grouping(result, lines) }
   claim succeeds == is_well_formed(lines)
 
-  // No line is lost or made up: each is blank, a prompt or an answer.
+  // No line is lost or made up: each is blank, a prompt, a mark or an answer.
   claim if succeeds { result.size == lines.count(line => line.starts_with("?")) }
   claim if succeeds {
-    result.flat_map(exercise => exercise.answers) == answers_in(lines)
+    result.flat_map(listed => listed.exercise.answers) == answers_in(lines)
   }
 
-  var exercises = List<Exercise>()
+  var exercises = List<Listed>()
   for index, line in lines {
     invariant exercises.size == lines[..index].count(earlier => earlier.starts_with("?"))
-    invariant exercises.flat_map(exercise => exercise.answers) == answers_in(lines[..index])
-    invariant entries_of(exercises) == entries_in(lines[..index])
+    invariant exercises.flat_map(listed => listed.exercise.answers) == answers_in(lines[..index])
+    invariant entries_of(exercises, false) == entries_in(lines[..index], false)
+    invariant entries_of(exercises, true) == entries_in(lines[..index], true)
     invariant every earlier in 0..index { is_in_place(lines, earlier) }
 
     if problem_at(lines, index) is some(problem) {
@@ -99,31 +141,69 @@ fn group_lines(lines: [Str]) -> List<Exercise> {
     }
 
     if is_prompt(line) {
-      exercises.push(Exercise { prompt: unicode.trim(line.trim_prefix("?")), answers: [] })
-    } else if is_answer(line) {
-      add_answer(edit exercises, line)
+      exercise = Exercise { prompt: unicode.trim(line.trim_prefix("?")), answers: [] }
+      exercises.push(Listed { line_number: index + 1, exercise })
+    } else if is_mark(line) {
+      add_sentence(edit exercises, marked_sentence(line), is_wrong: true)
+    } else if is_answer_or_mark(line) {
+      add_sentence(edit exercises, line, is_wrong: false)
     }
   }
 
   exercises
 }
 
-fn add_answer(edit exercises: List<Exercise>, answer: Str) {
+fn add_sentence(edit exercises: List<Listed>, sentence: Str, is_wrong: Bool) {
   require not exercises.is_empty()
   claim exercises.size == old exercises.size
-  claim entries_of(exercises) == entries_of(old exercises) + [Entry.sentence(answer.bytes)]
-  claim exercises.flat_map(exercise => exercise.answers)
-    == (old exercises).flat_map(exercise => exercise.answers) + ["{answer}"]
+  claim entries_of(exercises, is_wrong)
+    == entries_of(old exercises, is_wrong) + [Entry.sentence(sentence.bytes)]
+  claim entries_of(exercises, not is_wrong) == entries_of(old exercises, not is_wrong)
+  claim exercises.flat_map(listed => listed.exercise.answers)
+    == (old exercises).flat_map(listed => listed.exercise.answers)
+      + if is_wrong { [] } else { ["{sentence}"] }
 
   last = exercises.size - 1
-  spec before = exercises
-  exercises[last].answers.push(answer)
-  prove entries_of(before) == entries_of(before[..last]) + exercise_entries(before[last])
-  prove entries_of(exercises) == entries_of(exercises[..last]) + exercise_entries(exercises[last])
+  if is_wrong {
+    exercises[last].wrong.push(sentence)
+  } else {
+    exercises[last].exercise.answers.push(sentence)
+  }
+}
+
+fn check_marks(listed: Listed, lines: [Str]) {
+  claim succeeds == is_consistent(listed)
+
+  if listed.exercise.answers.is_empty() {
+    fail InvalidList { line_number: listed.line_number, problem: :only_marks }
+  }
+
+  if listed.wrong.is_empty() { return }
+  wrong = Set.of(listed.wrong)
+  if listed.exercise.answers.any(answer => wrong.has(answer)) {
+    fail InvalidList {
+      line_number: first_contradiction(lines, listed.line_number),
+      problem: :listed_and_wrong,
+    }
+  }
+}
+
+// The number of the first line below a prompt that marks an answer above it, or the reverse.
+fn first_contradiction(lines: [Str], prompt_line_number: Int) -> Int {
+  var is_wrong = Map<Text, Bool>()
+  for index in prompt_line_number..lines.size {
+    line = lines[index]
+    sentence = if is_mark(line) { marked_sentence(line) } else { line }
+    if is_wrong.get_or_insert(sentence, is_mark(line)) != is_mark(line) { return index + 1 }
+  }
+
+  panic("the exercise has a contradiction")
 }
 
 fn is_prompt(line: Str) -> Bool { line.starts_with("?") }
-fn is_answer(line: Str) -> Bool { not line.is_empty() and not is_prompt(line) }
+fn is_mark(line: Str) -> Bool { line.starts_with("! ") }
+fn is_answer_or_mark(line: Str) -> Bool { not line.is_empty() and not is_prompt(line) }
+fn marked_sentence(mark: Str) -> Str { trimmed(mark.trim_prefix("! ")) }
 
 fn problem_at(lines: [Str], index: Size) -> Problem? {
   claim (result is none) == is_in_place(lines, index)
@@ -134,17 +214,21 @@ fn problem_at(lines: [Str], index: Size) -> Problem? {
   if line.contains("\u{feff}") { return :byte_order_mark }
   if starts_with_other_mark(line) { return :other_question_mark }
   if line == "?" { return :empty_prompt }
-  if is_prompt(line) and not (lines.get(index + 1) is some(next) and is_answer(next)) {
+  if is_prompt(line) and not (lines.get(index + 1) is some(next) and is_answer_or_mark(next)) {
     return :no_answers
   }
 
   // A blank line ends an exercise. Otherwise a prompt whose question mark was forgotten would
   // become an accepted answer of the exercise above it.
-  if is_answer(line) and (index == 0 or lines[index - 1].is_empty()) { return :no_prompt }
+  if is_answer_or_mark(line) and (index == 0 or lines[index - 1].is_empty()) {
+    return if is_mark(line) { :stray_mark } else { :no_prompt }
+  }
 
   // The same would happen below a prompt or a blank line that only looks like one, as when an
   // editor for Hebrew or Arabic starts each line with a direction mark.
-  if is_answer(line) and not is_answer(visible_part(line)) { return :disguised }
+  visible = visible_part(line)
+  if is_answer_or_mark(line) and not is_answer_or_mark(visible) { return :disguised }
+  if is_mark(visible) and not is_mark(line) { return :disguised_mark }
 
   none
 }
@@ -169,18 +253,20 @@ fn is_invisible(character: Char) -> Bool {
 }
 
 // An exercise as the teacher would list it, with a blank line to end it.
-pub spec fn listing(exercise: Exercise) -> [u8] {
+pub spec fn listing(listed: Listed) -> [u8] {
   "? ".bytes
-    + exercise.prompt.bytes
+    + listed.exercise.prompt.bytes
     + ['\n']
-    + exercise.answers.flat_map(answer => answer.bytes + ['\n'])
+    + listed.exercise.answers.flat_map(answer => answer.bytes + ['\n'])
+    + listed.wrong.flat_map(sentence => "! ".bytes + sentence.bytes + ['\n'])
     + ['\n']
 }
 
-pub fn write(exercise: Exercise) -> Text {
-  claim result.bytes == listing(exercise)
+pub fn write(listed: Listed) -> Text {
+  claim result.bytes == listing(listed)
 
-  var list = "? {exercise.prompt}\n"
-  for answer in exercise.answers { list.add("{answer}\n") }
+  var list = "? {listed.exercise.prompt}\n"
+  for answer in listed.exercise.answers { list.add("{answer}\n") }
+  for sentence in listed.wrong { list.add("! {sentence}\n") }
   list + "\n"
 }

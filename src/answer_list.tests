@@ -1,7 +1,9 @@
 import ./old_quiz { Exercise }
 
+fn exercises_in(list: Str) -> List<Exercise> { parse(list).map(listed => listed.exercise) }
+
 test "each prompt gets the sentences below it" {
-  expect parse("? Hallo\nHello\nHi\n\n\n?Ja\nYes [sic]\n? Nein\nNo") == [
+  expect exercises_in("? Hallo\nHello\nHi\n\n\n?Ja\nYes [sic]\n? Nein\nNo") == [
     Exercise { prompt: "Hallo", answers: ["Hello", "Hi"] },
     Exercise { prompt: "Ja", answers: ["Yes [sic]"] },
     Exercise { prompt: "Nein", answers: ["No"] },
@@ -9,13 +11,13 @@ test "each prompt gets the sentences below it" {
 }
 
 test "a byte-order mark, CR LF and the spaces around a line are dropped, and nothing else" {
-  expect parse("\u{feff}? ¿Qué?\r\n \tWhat  now ?\u{a0}\r\n")
+  expect exercises_in("\u{feff}? ¿Qué?\r\n \tWhat  now ?\u{a0}\r\n")
     == [Exercise { prompt: "¿Qué?", answers: ["What  now ?"] }]
 }
 
 test "lists that are joined end to end stay separate, whatever marks they begin with" {
   seam = each("\n\u{feff}", "\r\n\u{feff}\u{feff}", "\n\u{feff} ", "\n\n \u{feff}", "\u{feff}\n")
-  expect parse("\u{feff}? Ja\nYes{seam}? Nein\nNo")
+  expect exercises_in("\u{feff}? Ja\nYes{seam}? Nein\nNo")
     == [Exercise { prompt: "Ja", answers: ["Yes"] }, Exercise { prompt: "Nein", answers: ["No"] }]
 }
 
@@ -79,16 +81,16 @@ test "a prompt with another script's question mark doesn't become an answer" {
 
 test "a sentence may open with a Spanish question mark, and end with any" {
   answer = each("¿Qué?", "何？", "ماذا؟")
-  expect parse("? Was?\n{answer}") == [Exercise { prompt: "Was?", answers: [answer] }]
+  expect exercises_in("? Was?\n{answer}") == [Exercise { prompt: "Was?", answers: [answer] }]
 }
 
 test "a sentence keeps its invisible marks" {
   answer = "\u{200f}מה?\u{200f}"
-  expect parse("? Was?\n{answer}") == [Exercise { prompt: "Was?", answers: [answer] }]
+  expect exercises_in("? Was?\n{answer}") == [Exercise { prompt: "Was?", answers: [answer] }]
 }
 
 test "any text is read or refused" (lines: List<Text>) {
-  exercises = parse("? " + lines.join("\n")) catch InvalidList { .. } { return }
+  exercises = exercises_in("? " + lines.join("\n")) catch InvalidList { .. } { return }
   expect exercises.all(exercise => not exercise.prompt.is_empty() and exercise.answers.size > 0)
 }
 
@@ -129,11 +131,50 @@ test "a list reads the same however it's laid out" (exercises: List<TypedExercis
     answers: exercise.answers.map(answer => "{answer.phrase.text}"),
   })
 
-  expect parse(list) == expected
-  expect parse(list.trim_suffix("\n")) == expected
+  expect exercises_in(list) == expected
+  expect exercises_in(list.trim_suffix("\n")) == expected
+}
+
+// All but the line numbers, which depend on the blank lines.
+fn contents(exercises: [Listed]) -> List<(Exercise, List<Text>)> {
+  exercises.map(listed => (listed.exercise, listed.wrong))
 }
 
 test "an exercise that was read can be written and read again" (prompt: Text, lines: List<Text>) {
   exercises = parse("? {prompt}\n" + lines.join("\n")) catch InvalidList { .. } { return }
-  expect parse(exercises.map(exercise => write(exercise)).join("")) == exercises
+  expect contents(parse(exercises.map(listed => write(listed)).join(""))) == contents(exercises)
+}
+
+test "a mark names a wrong sentence for its own exercise, wherever it is among the answers" {
+  expect parse("\n? Ja\n! No\nYes\n !  \u{a0}Not  so \nYeah\n! No\n\n\n? Nein\nNo") == [
+    Listed {
+      line_number: 2,
+      exercise: Exercise { prompt: "Ja", answers: ["Yes", "Yeah"] },
+      wrong: ["No", "Not  so", "No"],
+    },
+    Listed { line_number: 10, exercise: Exercise { prompt: "Nein", answers: ["No"] } },
+  ]
+}
+
+test "any other line that starts with ! is an answer" {
+  answer = each("!Gâi tsēs", "!", "!! a", "!\ta", "\u{200f}!a")
+  expect contents(parse("? p\n{answer} ")) == [(Exercise { prompt: "p", answers: [answer] }, [])]
+}
+
+test "a sentence that is both listed and marked is refused at the later line" {
+  body = each("!   a\nb\na\n! a", "a\nb\n! a \na", "a\n! b\nb\n! a", "! a\n! a\na")
+  expect parse("? p\na\n? q\n{body}") fails InvalidList {
+    line_number: 6,
+    problem: :listed_and_wrong,
+  }
+}
+
+test "a mark that is alone, outside an exercise or behind an invisible character is refused" {
+  expect parse("? a\nb\n? c\n! d\n! e") fails InvalidList { line_number: 3, problem: :only_marks }
+  expect parse("! a\n? b\nc") fails InvalidList { line_number: 1, problem: :stray_mark }
+  expect parse("? a\nb\n\n! c") fails InvalidList { line_number: 4, problem: :stray_mark }
+  expect parse("? a\nb\n{each("\u{200f}", "\u{1a} ")}! c") fails InvalidList {
+    line_number: 3,
+    problem: :disguised_mark,
+  }
 }

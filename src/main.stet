@@ -1,12 +1,12 @@
 // fold-answers [--max-lines N] [--max-width N] [LIST]
 //
 // Reads a teacher's list and prints the quiz. An exercise that can't be written goes to standard
-// error, with all of its answers.
+// error, with all of its answers and marks.
 import cli
 import io
 import system
 import unix { Stderr }
-import ./answer_list { InvalidList }
+import ./answer_list { InvalidList, Listed }
 import ./old_quiz { Exercise }
 import ./review { Defect, Limit, Limits }
 import ./writer { Unfit }
@@ -27,7 +27,7 @@ const output_lost: u8 = 3
 
 type NotUtf8 {}
 
-fn read_list(file: cli.File?) -> List<Exercise> {
+fn read_list(file: cli.File?) -> List<Listed> {
   claim before io.reader_or_stdin(path) { path == file?.path() }
 
   // The input is read once and in full, so no part of it is skipped.
@@ -83,33 +83,35 @@ fn explain_defect(defect: Defect) -> Text {
 
 // Gives the exercise back in the list's own format, so that the teacher can rework it. Returns
 // false if the report couldn't be written.
-fn report_exercise(exercise: Exercise, reason: Str) -> Bool {
+fn report_exercise(listed: Listed, reason: Str) -> Bool {
   claim result == Stderr.write returned :done
   claim Stderr.write.calls.size == 1
   claim any Stderr.write(report) returned _ {
     report
-      == "fold-answers: not written: ".bytes + reason.bytes + ['\n'] + answer_list.listing(exercise)
+      == "fold-answers: not written: ".bytes + reason.bytes + ['\n'] + answer_list.listing(listed)
   }
 
   // io.print_error would spell out some characters, such as the direction marks in Hebrew text.
-  Stderr.write("fold-answers: not written: {reason}\n{answer_list.write(exercise)}") is :done
+  Stderr.write("fold-answers: not written: {reason}\n{answer_list.write(listed)}") is :done
 }
 
 data Outcome { texts: List<Text> = [], is_report_lost: Bool = false }
 
 // Returns the text of each exercise that can be written, and reports the others.
-fn write_or_report(exercises: [Exercise], limits: Limits) -> Outcome {
+fn write_or_report(exercises: [Listed], limits: Limits) -> Outcome {
   // Every text was approved for one of the exercises, under these limits.
   claim every text in result.texts {
     any review.approve(approved, exercise, checked_limits) returned _ {
-      approved == text and exercises.has(exercise) and checked_limits == limits
+      approved == text
+        and exercises.any(listed => listed.exercise == exercise)
+        and checked_limits == limits
     }
   }
 
   // No exercise vanishes.
-  claim every exercise in exercises {
-    report_exercise(exercise, _) called or any review.approve(text, approved, _) returned _ {
-      approved == exercise and result.texts.has(text)
+  claim every listed in exercises {
+    report_exercise(listed, _) called or any review.approve(text, approved, _) returned _ {
+      approved == listed.exercise and result.texts.has(text)
     }
   }
 
@@ -118,14 +120,14 @@ fn write_or_report(exercises: [Exercise], limits: Limits) -> Outcome {
   claim result.is_report_lost == report_exercise returned false
 
   var outcome = Outcome {}
-  for exercise in exercises {
-    text = approved_text(exercise, limits) catch e {
+  for listed in exercises {
+    text = approved_text(listed.exercise, limits) catch e {
       reason = match e {
         Unfit(unfit) => explain_unfit(unfit, limits)
         Defect(defect) => explain_defect(defect)
       }
 
-      if not report_exercise(exercise, reason) { outcome.is_report_lost = true }
+      if not report_exercise(listed, reason) { outcome.is_report_lost = true }
       continue
     }
 

@@ -91,6 +91,38 @@ test "a report has the teacher's own characters" with scenarios {
   })
 }
 
+const cars = "? Mám auto.\nI have a car.\n! I have a automobile.\nI have the car.\n"
+  + "I have the automobile.\n"
+
+test "a sentence that is marked wrong stays out of the quiz" with scenarios {
+  with_tool(() => {
+    list = "{cars}\n? Good day.\n! Good day.\n!Gâi tsēs\n"
+    expect run_command("--max-lines 1 --max-width 38", input: list) == CommandResult {
+      stdout: "? Mám auto.\nI have [a car|the car|the automobile].\n\n? Good day.\n!Gâi tsēs\n",
+      stderr: summary("2 of 2 exercises"),
+    }
+
+    expect run_command(
+      "",
+      input: "? Mám auto.\n!   I have a car.\nI have the car.\nI have a car.\n",
+    ) == refusal("line 4: this sentence is both listed as an answer and marked wrong")
+  })
+}
+
+test "a report has the marks below the answers, in their order" with scenarios {
+  with_tool(() => {
+    expect run_command("--max-lines 1 --max-width 32", input: "{cars}! A car.\n\n? Ja.\nYes.\n")
+      == CommandResult {
+        exit_code: 1,
+        stdout: "? Ja.\nYes.\n",
+        stderr: "fold-answers: not written: found no way to fit the answers in 1 line of 32 "
+          + "characters\n? Mám auto.\nI have a car.\nI have the car.\nI have the automobile.\n"
+          + "! I have a automobile.\n! A car.\n\n"
+          + summary("1 of 2 exercises"),
+      }
+  })
+}
+
 test "bad input writes nothing" with scenarios {
   with_tool(() => {
     write_file("latin1", concat(["? a\n", [0xe9]]))
@@ -120,9 +152,9 @@ FakeStderr is Stderr {
 
 test "an exercise that the old reader expands differently isn't written"
     with Stderr = FakeStderr {} {
-  exercise = Exercise { prompt: "Ja", answers: ["Yes"] }
+  listed = Listed { line_number: 1, exercise: Exercise { prompt: "Ja", answers: ["Yes"] } }
   OldQuiz.read.answer_next([Exercise { prompt: "Ja", answers: ["No"] }])
-  expect write_or_report([exercise], Limits { max_lines: 4, max_width: 80 }) == Outcome {}
+  expect write_or_report([listed], Limits { max_lines: 4, max_width: 80 }) == Outcome {}
   expect Stderr.written.contains("missing: Yes\n  extra: No\n? Ja\nYes")
 }
 

@@ -26,6 +26,7 @@ for mark in filter(is_invisible, ALL):
     if mark not in SPACES + "\n\r\ufeff":
         expect_refused(f"? Ja\nYes\n{mark}? Nein\nNo\n", line_number=3)
         expect_refused(f"? Ja\nYes\n{mark}\nNein\nNo\n", line_number=3)
+        expect_refused(f"? Ja\nYes\n{mark}! No\n", line_number=3)
 
 # Lines that an editor may show apart mustn't become one sentence, or one prompt.
 for mark in filter(is_line_break, ALL):
