@@ -1,11 +1,12 @@
-// fold-answers [--max-lines N] [--max-width N] [LIST]
+// fold-answers [--advise] [--max-lines N] [--max-width N] [LIST]
 //
 // Reads a teacher's list and prints the quiz. An exercise that can't be written goes to standard
-// error, with all of its answers and marks.
+// error, with all of its answers and marks. With --advise, it only prints how to make those fit.
 import cli
 import io
 import system
 import unix { Stderr }
+import ./advice
 import ./answer_list { InvalidList, Listed }
 import ./old_quiz { Exercise }
 import ./review { Defect, Limit, Limits }
@@ -16,12 +17,13 @@ data Options {
   list: cli.File?,        // the teacher's list, or standard input if there's none
   max_lines: Limit = 4,   // allow N answer lines in an exercise
   max_width: Limit = 80,  // allow N characters in an answer line
+  advise: Bool,           // print no quiz, but say how to make each exercise fit
 }
 
 Options is cli.Cli { list as "LIST" }
 
-const all_written: u8 = 0
-const some_reported: u8 = 1
+const all_fit: u8 = 0
+const some_unfit: u8 = 1
 const bad_input: u8 = 2
 const output_lost: u8 = 3
 
@@ -53,12 +55,6 @@ fn read_list(file: cli.File?) -> List<Listed> {
 
   bytes = io.reader_or_stdin(file?.path()).read_all()
   answer_list.parse(bytes.utf8() else fail NotUtf8 {})
-}
-
-fn approved_text(exercise: Exercise, limits: Limits) -> Text {
-  text = writer.write(exercise, limits)
-  review.approve(text, exercise, limits)
-  text
 }
 
 fn explain_unfit(unfit: Unfit, limits: Limits) -> Text {
@@ -121,7 +117,7 @@ fn write_or_report(exercises: [Listed], limits: Limits) -> Outcome {
 
   var outcome = Outcome {}
   for listed in exercises {
-    text = approved_text(listed.exercise, limits) catch e {
+    text = writer.approved_text(listed.exercise, limits) catch e {
       reason = match e {
         Unfit(unfit) => explain_unfit(unfit, limits)
         Defect(defect) => explain_defect(defect)
@@ -137,22 +133,77 @@ fn write_or_report(exercises: [Listed], limits: Limits) -> Outcome {
   outcome
 }
 
+// Returns a block of advice for each exercise that would be reported.
+fn advice_blocks(exercises: [Listed], limits: Limits) -> List<Text> {
+  var blocks = List<Text>()
+  for listed in exercises {
+    if advice.find(listed, limits) is some(found) { blocks.push(advice.write(listed, found)) }
+  }
+
+  blocks
+}
+
+fn print_quiz(exercises: [Listed], limits: Limits) -> u8 {
+  Outcome { texts, is_report_lost } = write_or_report(exercises, limits)
+  io.write_stdout(texts.join("\n")) catch e {
+    return finish(output_lost, "the output is incomplete: {e}")
+  }
+
+  if is_report_lost { return finish(output_lost, "the report is incomplete") }
+
+  summary = "wrote {texts.size} of {exercises.size.with_noun("exercise", "exercises")}, "
+    + "each matched with the list by the old reader"
+  if texts.size == exercises.size { return finish(all_fit, summary) }
+  finish(some_unfit, "{summary}; use --advise to see how to make the rest fit")
+}
+
+fn print_advice(exercises: [Listed], limits: Limits) -> u8 {
+  blocks = advice_blocks(exercises, limits)
+  io.write_stdout(blocks.join("\n")) catch e {
+    return finish(output_lost, "the output is incomplete: {e}")
+  }
+
+  finish(
+    if blocks.is_empty() { all_fit } else { some_unfit },
+    "{exercises.size - blocks.size} of {exercises.size.with_noun("exercise", "exercises")} fit",
+  )
+}
+
 fn finish(exit_code: u8, message: Str) -> u8 {
   io.report(exit_code, "fold-answers: {system.unquoted_line(message)}")
 }
 
 fn main() -> u8 {
   // All that's printed as the quiz is the approved texts, for the list that was read.
-  claim before io.write_stdout(quiz) {
-    any write_or_report(exercises, _) returned outcome {
-      quiz == outcome.texts.join("\n").bytes and read_list(_) returned exercises
+  // With --advise, all that's printed is the advice.
+  claim before io.write_stdout(output) {
+    any cli.read<Options>(_, _, _, _, _) returned options {
+      if options.advise {
+        any advice_blocks(exercises, _) returned blocks {
+          output == blocks.join("\n").bytes and read_list(_) returned exercises
+        }
+      } else {
+        any write_or_report(exercises, _) returned outcome {
+          output == outcome.texts.join("\n").bytes and read_list(_) returned exercises
+        }
+      }
     }
   }
 
   // The list and the limits are the ones on the command line.
   claim before write_or_report(exercises, limits) {
     any cli.read<Options>(_, _, _, _, _) returned options {
-      read_list(options.list) returned exercises
+      not options.advise
+        and read_list(options.list) returned exercises
+        and limits.max_lines == options.max_lines
+        and limits.max_width == options.max_width
+    }
+  }
+
+  claim before advice_blocks(exercises, limits) {
+    any cli.read<Options>(_, _, _, _, _) returned options {
+      options.advise
+        and read_list(options.list) returned exercises
         and limits.max_lines == options.max_lines
         and limits.max_width == options.max_width
     }
@@ -166,12 +217,12 @@ fn main() -> u8 {
   claim after cli.read<Options>(_, _, _, _, _) returned _ { read_list called }
   claim cli.read<Options> called
 
-  // Once the list is read, the quiz is printed once, and the exit code says how that went.
+  // Once the list is read, the output is printed once, and the exit code says how that went.
   claim io.write_stdout.calls.size <= 1 and write_or_report.calls.size <= 1
   claim after read_list(_) returned _ { io.write_stdout called }
   claim if io.write_stdout failed _ { result == 3 }
   claim if io.write_stdout returned _ and not report_exercise returned false {
-    result == if report_exercise called { 1 } else { 0 }
+    result == if report_exercise called or advice.write called { 1 } else { 0 }
   }
 
   claim if read_list failed _ { result == 2 and io.write_stdout never called }
@@ -186,16 +237,5 @@ fn main() -> u8 {
     })
   }
 
-  Outcome { texts, is_report_lost } = write_or_report(exercises, limits)
-  io.write_stdout(texts.join("\n")) catch e {
-    return finish(output_lost, "the output is incomplete: {e}")
-  }
-
-  if is_report_lost { return finish(output_lost, "the report is incomplete") }
-
-  finish(
-    if texts.size == exercises.size { all_written } else { some_reported },
-    "wrote {texts.size} of {exercises.size.with_noun("exercise", "exercises")}, "
-      + "each matched with the list by the old reader",
-  )
+  if options.advise { print_advice(exercises, limits) } else { print_quiz(exercises, limits) }
 }

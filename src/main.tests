@@ -13,6 +13,10 @@ fn summary(counts: Str) -> Text {
   "fold-answers: wrote {counts}, each matched with the list by the old reader\n"
 }
 
+fn summary_after_reports(counts: Str) -> Text {
+  summary(counts).trim_end() + "; use --advise to see how to make the rest fit\n"
+}
+
 fn refusal(message: Str) -> CommandResult {
   CommandResult { exit_code: 2, stderr: "fold-answers: {message}\n" }
 }
@@ -45,7 +49,7 @@ test "an exercise that doesn't fit is given back whole, and the rest are written
       stdout: "? Ja\nYes\n",
       stderr: "fold-answers: not written: found no way to fit the answers in 1 line of 9 "
         + "characters\n? Hallo\nHello\nHi\n\n"
-        + summary("1 of 2 exercises"),
+        + summary_after_reports("1 of 2 exercises"),
     }
   })
 }
@@ -58,7 +62,7 @@ test "an answer that is too long once it's escaped is named" with scenarios {
       stdout: "? Hallo\nHello\nHi\n",
       stderr: "fold-answers: not written: this answer alone takes more than 10 characters: "
         + "Yes [sic]\n? Ja\nYes [sic]\n\n"
-        + summary("1 of 2 exercises"),
+        + summary_after_reports("1 of 2 exercises"),
     }
   })
 }
@@ -86,7 +90,7 @@ test "a report has the teacher's own characters" with scenarios {
       exit_code: 1,
       stderr: "fold-answers: not written: this answer alone takes more than 1 character: {text}\n"
         + "{exercise}\n"
-        + summary("0 of 1 exercise"),
+        + summary_after_reports("0 of 1 exercise"),
     }
   })
 }
@@ -118,8 +122,40 @@ test "a report has the marks below the answers, in their order" with scenarios {
         stderr: "fold-answers: not written: found no way to fit the answers in 1 line of 32 "
           + "characters\n? Mám auto.\nI have a car.\nI have the car.\nI have the automobile.\n"
           + "! I have a automobile.\n! A car.\n\n"
-          + summary("1 of 2 exercises"),
+          + summary_after_reports("1 of 2 exercises"),
       }
+  })
+}
+
+const tired = "? I am tired.\nEstoy cansado.\nEstoy cansada.\nYo estoy cansado.\n"
+
+test "there's no advice if everything fits, or if the list is refused" with scenarios {
+  with_tool(() => {
+    expect run_command("--advise", input: "{tired}\n{cars}")
+      == CommandResult { stderr: "fold-answers: 2 of 2 exercises fit\n" }
+    expect run_command("--advise", input: "? Ja.\nYes.\n\n? Nein.\n! Yes.\n")
+      == refusal("line 4: the exercise has no answers, only sentences that are marked wrong")
+  })
+}
+
+test "advice has a block for each exercise that would be reported" with scenarios {
+  with_tool(() => {
+    list = "{greetings}\n? Nein\nNo\n"
+    expect run_command("--advise --max-lines 1 --max-width 9", input: list) == CommandResult {
+      exit_code: 1,
+      stdout: """
+        line 1: Hallo
+        fits with --max-lines 2
+        fits with --max-width 10
+        found nothing to add
+
+        line 5: Ja
+        fits with --max-width 11
+        found nothing to add
+
+        """,
+      stderr: "fold-answers: 1 of 3 exercises fit\n",
+    }
   })
 }
 
@@ -135,7 +171,7 @@ test "bad input writes nothing" with scenarios {
 
 test "lost output is an error" with scenarios {
   with_tool(() => {
-    process = start_command("list")
+    process = start_command(each("list", "list --advise --max-width 9"))
     process.close_output()
     expect process.wait_for_exit(1m) == 3
   })
@@ -214,7 +250,9 @@ test "each exercise comes out in order, exact and within the limits, or is given
     }
 
     expect second_reader.read(run.stdout) == written
-    expect reports == summary("{written.size} of {course.size.with_noun("exercise", "exercises")}")
+    counts = "{written.size} of {course.size.with_noun("exercise", "exercises")}"
+    expect reports
+      == if written.size == course.size { summary(counts) } else { summary_after_reports(counts) }
     expect run.exit_code == if written.size == course.size { 0 } else { 1 }
     for block in run.stdout.split_text("\n\n") {
       lines = block.lines()
