@@ -52,6 +52,12 @@ pub fn parse(list: Str) -> List<Listed> {
   exercises
 }
 
+// Whether `sentence`, pasted as a line of an exercise, is read as just that answer.
+pub fn reads_as_answer(sentence: Str) -> Bool {
+  exercises = parse("? prompt\n{sentence}\n") catch _ { return false }
+  exercises is [listed] and listed.exercise.answers is [answer] and answer == sentence
+}
+
 fn trimmed_lines(list: Str) -> List<Str> { list.lines().map(line => trimmed(line)) }
 
 // Any line may have a byte-order mark, since lists that are joined end to end each bring their own.

@@ -33,6 +33,18 @@ pub fn Sentence.new(text: Str) -> Sentence {
   Sentence { text, can_cut }
 }
 
+// The words, and each space or sign between them.
+pub fn Sentence.pieces(self) -> List<Text> {
+  var pieces = List<Text>(), start = 0
+  for end in 1..=@text.size {
+    if not @can_cut[end] { continue }
+    pieces.push(@text[start..end])
+    start = end
+  }
+
+  pieces
+}
+
 // In a script that has no spaces we can't see where words end, so each character stands alone.
 fn is_word_character(character: Char) -> Bool {
   if joiners.has(character) { return true }
