@@ -29,3 +29,48 @@ test "a remedy that the old reader doesn't confirm isn't given" with OldQuiz = B
   some(advice) = find(exercise_of("Hello\nHi"), room(1, 9)) else panic("fits")
   expect (advice.max_lines, advice.max_width) == (none, none)
 }
+
+// All that `line` accepts, but for the sentences at these positions.
+fn exercise_without(line: Str, dropped: [Int]) -> Listed {
+  var answers = copy OldQuiz.read("? p\n{line}")[0].answers
+  for position in reverse dropped { answers.remove(position) }
+  exercise_of(answers.join("\n"))
+}
+
+test "ten sentences may be suggested, and no more" {
+  line = "[a|b|c|d|e|f|g|h|i|j|k|l] and then [yes|no]"
+  ten = exercise_without(line, List.filled_by(10, row => 2 * row))
+  expect fewest_additions(ten, room(1, line.size))
+    == "abcdefghij".chars.map(letter => "{letter} and then yes")
+
+  eleven = exercise_without(line, List.filled_by(11, row => 2 * row))
+  expect fewest_additions(eleven, room(1, line.size)) is none
+}
+
+test "if one addition is marked wrong, another is found" {
+  answers = "I can see a dog.\nI can see a cat.\nWe can see a dog.\n"
+    + "He will hear a fox.\nHe will hear a hen.\nIt will hear a fox."
+  (wrong, other) =
+    each(("We can see a cat.", "It will hear a hen."), ("It will hear a hen.", "We can see a cat."))
+
+  expect fewest_additions(exercise_of("{answers}\n! {wrong}"), room(3, 30)) == ["{other}"]
+}
+
+test "a sentence that isn't needed is dropped" {
+  exercise = exercise_without("[I|We] can see a [dog|cat].", [3]).exercise
+  additions: List<Text> = ["I can see a cat.", "We can see a cat.", "We can see a dog."]
+  expect without_needless(additions, exercise, room(1, 27)) == ["We can see a cat."]
+}
+
+test "a combination that would read as a mark isn't suggested" {
+  answers = "Oh! we see\nOh!, we see\n!, we see"
+  limits = room(1, "[Oh|]![,|] we see".size)
+  expect fewest_additions(exercise_of(answers), limits) is none
+  expect fewest_additions(exercise_of(answers.replace("!", "*")), limits) == ["* we see"]
+}
+
+test "combinations are found even if no answer is one change away from the others" {
+  line = "[I|We] would like to see a [dog|big cat]."
+  expect fewest_additions(exercise_without(line, [1, 2]), room(1, line.size))
+    == ["I would like to see a big cat.", "We would like to see a dog."]
+}

@@ -4,7 +4,9 @@
 // grows new ones from the answers that are then missing. An answer that stays missing gains weight,
 // until a line that takes it in beats the lines that we have.
 import random { Rng }
+import ./draft { Leeway }
 import ./growth { Goal, Grower, Line }
+import ./phrasebook { Phrasebook }
 import ./review { Limits }
 
 pub data Effort {
@@ -18,6 +20,7 @@ type Search {
   grower: Grower,
   max_lines: Int,
   weights: List<Int>,
+  max_unlisted: Int = 0,
   rng: Rng = random.new(0),  // The seed is fixed so that a list always gives the same quiz.
 }
 
@@ -32,6 +35,36 @@ pub fn find(listed: Set<Text>, limits: Limits, effort: Effort = Effort {}) -> Li
   lines = search.shorten(try search.fit(effort), effort)
   lines.sorted_by(line => line.accepts[..]).map(line => line.text)
 }
+
+// Looks for up to `max_count` unlisted sentences with which the answers fit. It returns each list
+// of them that it found, from the longest to the shortest. Each answer must fit on a line by
+// itself.
+pub fn find_additions(
+  listed: Set<Text>,
+  limits: Limits,
+  phrasebook: Phrasebook,
+  max_count: Int,
+  effort: Effort = Effort {},
+) -> List<List<Text>> {
+  var search = Search {
+    grower: Grower(listed, limits.max_width, phrasebook),
+    max_lines: limits.max_lines,
+    weights: List.filled(listed.size, 1),
+    max_unlisted: max_count,
+  }
+
+  var found = List<List<Text>>()
+  while search.max_unlisted > 0 {
+    lines = search.fit(effort) else break
+    additions = unlisted(search.shorten(lines, effort))
+    search.max_unlisted = additions.size - 1
+    if not additions.is_empty() { found.push(additions.into_list()) }
+  }
+
+  found
+}
+
+fn unlisted(lines: [Line]) -> Set<Text> { Set.of(lines.flat_map(line => line.unlisted)) }
 
 fn Search.fit(edit self, effort: Effort) -> List<Line>? {
   var lines = List<Line>()
@@ -63,8 +96,11 @@ fn Search.shorten(edit self, take lines: List<Line>, effort: Effort) -> List<Lin
   best
 }
 
-// What we minimize: the characters, with line breaks, and then the number of lines.
-fn bulk(lines: [Line]) -> (Int, Int) { (lines.sum(line => line.text.char_count() + 1), lines.size) }
+// What we minimize: the unlisted sentences, then the characters, with line breaks, and then the
+// number of lines.
+fn bulk(lines: [Line]) -> (Int, Int, Int) {
+  (unlisted(lines).size, lines.sum(line => line.text.char_count() + 1), lines.size)
+}
 
 // Drops up to three lines, and grows others until nothing is missing or no line is left.
 fn Search.regrow(edit self, lines: [Line]) -> List<Line> {
@@ -78,10 +114,19 @@ fn Search.regrow(edit self, lines: [Line]) -> List<Line> {
     seed = @rng.choice(missing) else break
     var worth = List.filled(@weights.size, 0)
     for answer in missing { worth[answer] = @weights[answer] }
-    attempt.push(@grower.grow(Goal { seed, worth, is_thrifty: @rng.chance(0.5) }, edit @rng))
+    var goal = Goal { seed, worth, is_thrifty: @rng.chance(0.5), leeway: @leeway(attempt) }
+    if goal.leeway.spare > 0 and @rng.chance(0.3) { goal.partner = @rng.choice(missing) }
+    attempt.push(@grower.grow(goal, edit @rng))
   }
 
   attempt
+}
+
+// A line tends to use all the leeway that it gets, so it gets a random part of what `lines` leave.
+fn Search.leeway(edit self, lines: [Line]) -> Leeway {
+  if @max_unlisted == 0 { return Leeway {} }
+  granted = unlisted(lines)
+  Leeway { spare: @rng.between(0, @max_unlisted - granted.size), granted }
 }
 
 // The positions of the answers that no line accepts.

@@ -1,4 +1,4 @@
-// One answer line in the making. It starts as a single listed sentence, its seed, and takes in
+// One answer line in the making. It starts as a single sentence, its seed, and takes in
 // variations of the seed as choices. Positions are bytes of the seed.
 import ./notation
 import ./variation { Variation }
@@ -21,6 +21,23 @@ pub type Opening {
   room_end: Size,             // where the group after starts
   heads: Frozen<List<Text>>,  // all that the line accepts before room_start
   tails: Frozen<List<Text>>,  // and after room_end
+}
+
+// The unlisted sentences that a line may accept. A quiz has no leeway: only advice gets some.
+pub data Leeway {
+  granted: Set<Text> = Set(),  // these, which are going to be suggested anyway
+  spare: Int = 0,              // and this many others
+}
+
+pub fn Leeway.grant(edit self, sentences: [Text]) {
+  for sentence in sentences {
+    if @granted.add(sentence) { @spare -= 1 }
+  }
+}
+
+pub data Combinations {
+  positions: List<Int> = [],  // of the listed ones
+  unlisted: List<Text> = [],  // apart from those that are granted
 }
 
 pub fn Draft.new(seed: Str) -> Draft { Draft { seed, groups: [], width: notation.width(seed) } }
@@ -111,15 +128,16 @@ fn Draft.padding_width(self, start: Size, inner_start: Size, inner_end: Size, en
   notation.width(@seed[start..inner_start]) + notation.width(@seed[inner_end..end])
 }
 
-// The positions in `listed` of the sentences that `add` would bring in. It's none if any of those
-// combinations isn't listed, and then the choice mustn't be added there.
+// The sentences that `add` would bring in. It's none if more of them are unlisted than the leeway
+// allows, and then the choice mustn't be added there.
 pub fn Draft.combinations(
   self,
   opening: Opening,
   variation: Variation,
   listed: Set<Text>,
-) -> List<Int>? {
-  var positions = List<Int>(), sentence = ""
+  leeway: Leeway,
+) -> Combinations? {
+  var found = Combinations {}, sentence = ""
   for head in opening.heads {
     for tail in opening.tails {
       sentence.clear()
@@ -128,11 +146,16 @@ pub fn Draft.combinations(
       sentence.add(variation.words)
       sentence.add(@seed[variation.end..opening.room_end])
       sentence.add(tail)
-      positions.push(try listed.position(sentence))
+      if listed.position(sentence) is some(position) {
+        found.positions.push(position)
+      } else if not leeway.granted.has(sentence) {
+        if found.unlisted.size >= leeway.spare { return none }
+        found.unlisted.push(sentence)
+      }
     }
   }
 
-  positions
+  found
 }
 
 pub fn Draft.add(edit self, opening: Opening, variation: Variation) {
@@ -195,7 +218,7 @@ fn Draft.in_order(self, index: Size, listed: Set<Text>) -> List<Text> {
     var first = listed.size
     for head in heads {
       for tail in tails {
-        position = listed.position("{head}{choice}{tail}") else panic("every combination is listed")
+        position = listed.position("{head}{choice}{tail}") else continue  // It's a suggestion.
         first = min(first, position)
       }
     }

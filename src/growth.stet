@@ -1,43 +1,51 @@
 // Grows one line from one answer, by adding the best choice again and again until none is left.
 import random { Rng }
-import ./draft { Draft, Opening }
+import ./draft { Combinations, Draft, Leeway, Opening }
 import ./notation
+import ./phrasebook { Phrasebook }
 import ./variation { Sentence, Variation }
 
-// A finished line, and the positions of the answers that it accepts.
-pub data Line { text: Text, accepts: List<Int> }
+// A finished line, the positions of the answers that it accepts, and what else it accepts.
+pub data Line { text: Text, accepts: List<Int>, unlisted: List<Text> = [] }
 
 pub data Goal {
   seed: Int,         // the position of the answer to start from
   worth: List<Int>,  // what each answer is worth to this line, which is 0 if it isn't needed
   is_thrifty: Bool,  // whether to leave out answers that would be shorter on lines of their own
+  leeway: Leeway = Leeway {},
+  partner: Int? = none,  // another answer, to start from a crossing of the two instead
 }
 
 pub type Grower {
   listed: Set<Text>,
   sentences: List<Sentence>,
   max_width: Int,
+  phrasebook: Phrasebook?,     // which unlisted sentences a leeway may be spent on
   pub readonly work: Int = 0,  // a count of steps, which unlike time is the same on every machine
 }
 
 data Candidate { answer: Int, variation: Variation }
-data Move { opening: Int, variation: Variation, gained: List<Int>, score: F64 }
+data Move { opening: Int, variation: Variation, gained: Combinations, score: F64 }
 
-pub fn Grower.new(listed: Set<Text>, max_width: Int) -> Grower {
-  Grower { listed, sentences: listed.map(answer => Sentence(answer)), max_width }
+pub fn Grower.new(listed: Set<Text>, max_width: Int, phrasebook: Phrasebook? = none) -> Grower {
+  Grower { listed, sentences: listed.map(answer => Sentence(answer)), max_width, phrasebook }
 }
 
-pub fn Grower.grow(edit self, goal: Goal, edit rng: Rng) -> Line {
-  var draft = Draft(@listed.key_at(goal.seed))
+pub fn Grower.grow(edit self, take goal: Goal, edit rng: Rng) -> Line {
+  crossing = @crossing(goal, edit rng)
+  if crossing is some(sentence) { goal.leeway.grant([sentence.text]) }
+  seed = crossing else @sentences[goal.seed]
+  var draft = Draft(seed.text)
   var is_accepted = List.filled(@listed.size, false)
-  is_accepted[goal.seed] = true
+  is_accepted[goal.seed] = crossing is none
 
-  var candidates = @candidates(goal.seed)
+  var candidates = @candidates(seed)
   loop {
     openings = draft.openings(@max_width)
     move = @best_move(draft, openings, edit candidates, is_accepted, goal, edit rng) else break
     draft.add(openings[move.opening], move.variation)
-    for answer in move.gained { is_accepted[answer] = true }
+    for answer in move.gained.positions { is_accepted[answer] = true }
+    goal.leeway.grant(move.gained.unlisted)
   }
 
   var accepts = List<Int>()
@@ -45,8 +53,23 @@ pub fn Grower.grow(edit self, goal: Goal, edit rng: Rng) -> Line {
     if is_in_line { accepts.push(answer) }
   }
 
+  var unlisted = List<Text>()
+  if not goal.leeway.granted.is_empty() {
+    unlisted = draft.sentences().filter(sentence => not @listed.has(sentence))
+  }
+
   draft.tidy_spaces()
-  Line { text: draft.written(@listed), accepts }
+  Line { text: draft.written(@listed), accepts, unlisted }
+}
+
+// A line only finds the choices that turn its seed into an answer. If a few combinations are
+// missing, the one sentence that can reach every choice may be among them.
+fn Grower.crossing(self, goal: Goal, edit rng: Rng) -> Sentence? {
+  partner = try goal.partner
+  if goal.leeway.spare == 0 { return none }
+  crossings = @sentences[goal.seed].crossings(@sentences[partner])
+  text = try rng.choice(crossings.filter(crossing => not @listed.has(crossing)))
+  if @may_suggest(text) { Sentence(text) } else { none }
 }
 
 // Also drops the candidates that can't be added anywhere. A line only gains width and combinations,
@@ -70,16 +93,18 @@ fn Grower.best_move(
       if not opening.has_room_for(candidate.variation) { continue }
       width = draft.width_with(opening, candidate.variation)
       if width > @max_width { continue }
-      added = draft.combinations(opening, candidate.variation, @listed) else continue
+      var gained =
+        draft.combinations(opening, candidate.variation, @listed, goal.leeway) else continue
 
       is_possible = true
-      @work += added.size
-      gained = added.filter(answer => not is_accepted[answer])
+      @work += gained.positions.size + gained.unlisted.size
+      gained.positions.retain(answer => not is_accepted[answer])
       merit = @merit(goal, gained, width - draft.width) else continue
 
       // The noise lets a later attempt from the same seed take another path.
       score = merit * (1.0 + rng.float())
       if best is some(rival) and rival.score >= score { continue }
+      if not gained.unlisted.all(sentence => @may_suggest(sentence)) { continue }
       best = Move { opening: index, variation: candidate.variation, gained, score }
     }
 
@@ -89,24 +114,26 @@ fn Grower.best_move(
   best
 }
 
-fn Grower.candidates(self, seed: Int) -> List<Candidate> {
+fn Grower.may_suggest(self, sentence: Str) -> Bool {
+  @phrasebook is some(phrasebook) and phrasebook.allows(sentence)
+}
+
+fn Grower.candidates(self, seed: Sentence) -> List<Candidate> {
   var candidates = List<Candidate>()
   for answer, sentence in @sentences {
-    for variation in @sentences[seed].variations(sentence) {
-      candidates.push(Candidate { answer, variation })
-    }
+    for variation in seed.variations(sentence) { candidates.push(Candidate { answer, variation }) }
   }
 
   candidates
 }
 
 // What a choice gains for each character that it costs, or none if it isn't worth adding.
-fn Grower.merit(self, goal: Goal, gained: [Int], cost: Int) -> F64? {
-  worth = gained.sum(answer => goal.worth[answer])
+fn Grower.merit(self, goal: Goal, gained: Combinations, cost: Int) -> F64? {
+  worth = gained.positions.sum(answer => goal.worth[answer])
   if worth == 0 { return none }
-  if goal.is_thrifty and cost > gained.sum(answer => @size_alone(answer)) { return none }
+  if goal.is_thrifty and cost > gained.positions.sum(answer => @size_alone(answer)) { return none }
 
-  F64(worth) / F64(max(cost, 1))
+  F64(worth) / F64(max(cost, 1) * (1 + gained.unlisted.size))
 }
 
 // The characters that an answer takes on a line of its own, with the line break.

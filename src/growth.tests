@@ -24,3 +24,16 @@ test "an answer that isn't needed isn't added" {
   goal = Goal { seed: 0, worth: [1, 1, 0, 0], is_thrifty: false }
   expect grower.grow(goal, edit rng).text == "Hi, my [friend|love]"
 }
+
+test "a line accepts an unlisted sentence only if it has the leeway, and may suggest it" {
+  (leeway, wrong, expected): (Leeway, List<Text>, List<Text>) = each(
+    (Leeway {}, [], []),
+    (Leeway { spare: 1 }, [], [greetings[3]]),
+    (Leeway { granted: Set.of(greetings[3..]) }, [], [greetings[3]]),
+    (Leeway { spare: 1 }, [greetings[3]], []),
+  )
+
+  var grower = Grower(Set.of(greetings[..3]), 26, Phrasebook(greetings, wrong)), rng = random.new(0)
+  line = grower.grow(Goal { seed: 0, worth: [1, 1, 1], is_thrifty: false, leeway }, edit rng)
+  expect line.unlisted == expected and line.accepts.size == 2 + expected.size
+}

@@ -159,6 +159,70 @@ test "advice has a block for each exercise that would be reported" with scenario
   })
 }
 
+fn advice_for(list: Str, max_width: Int) -> Text {
+  run = run_command("--advise --max-lines 1 --max-width {max_width}", input: list)
+  expect run.exit_code == 1
+  run.stdout
+}
+
+test "advice names the combinations that were forgotten" with scenarios {
+  with_tool(() => {
+    expect advice_for(tired, max_width: 40) == """
+      line 1: I am tired.
+      fits with --max-lines 2
+      fits with --max-width 47
+      fits if you add:
+      Yo estoy cansada.
+
+      """
+
+    list = """
+      {tired}
+      ? Je ne sais pas où il habite.
+      I don't know where he lives.
+      I don't know where he is living.
+      I do not know where he lives.
+      I do not know where he resides.
+
+      ? Gute Besserung!
+      I do hope that you will be feeling a great deal better very soon.
+      """
+
+    expect advice_for(list, max_width: 60) == """
+      line 6: Je ne sais pas où il habite.
+      fits with --max-lines 2
+      fits with --max-width 116
+      fits if you add:
+      I do not know where he is living.
+      I don't know where he resides.
+
+      line 12: Gute Besserung!
+      fits with --max-width 65
+      found nothing to add
+
+      """
+  })
+}
+
+test "a mark turns a suggestion down, for its own exercise alone" with scenarios {
+  with_tool(() => {
+    list = "{cars}\n{cars.replace("! I have a automobile.\n", "")}"
+    expect advice_for(list, max_width: 32) == """
+      line 1: Mám auto.
+      fits with --max-lines 2
+      fits with --max-width 38
+      found nothing to add
+
+      line 7: Mám auto.
+      fits with --max-lines 2
+      fits with --max-width 38
+      fits if you add:
+      I have a automobile.
+
+      """
+  })
+}
+
 test "bad input writes nothing" with scenarios {
   with_tool(() => {
     write_file("latin1", concat(["? a\n", [0xe9]]))

@@ -54,6 +54,24 @@ fn is_word_character(character: Char) -> Bool {
       | :myanmar | :tibetan
 }
 
+// Each way to begin as this sentence does and end as `other` does, changing over at a word or a
+// sign that both have.
+pub fn Sentence.crossings(self, other: Sentence) -> List<Text> {
+  var crossings = Set<Text>(), at = 0
+  other_pieces = other.pieces()
+  for piece in @pieces() {
+    var other_at = 0
+    for other_piece in other_pieces {
+      if piece == other_piece { crossings.put("{@text[..at]}{other.text[other_at..]}") }
+      other_at += other_piece.size
+    }
+
+    at += piece.size
+  }
+
+  crossings.into_list()
+}
+
 // The shortest replacements that turn this sentence into `other`. There are several if the change
 // can slide, as in `a [big |]dog` and `a[ big|] dog`, since any of them may be the one that stays
 // clear of the other brackets.

@@ -45,3 +45,8 @@ test "a variation always gives the other sentence" (start: Text, a: Text, b: Tex
     expect "{from[..change.start]}{change.words}{from[change.end..]}" == to
   }
 }
+
+test "sentences cross at a word or a sign that both have" {
+  expect Sentence("a dog").crossings(Sentence("my old cat")) == ["a old cat", "a cat"]
+  expect Sentence("dog").crossings(Sentence("dogs")).is_empty()
+}
