@@ -39,20 +39,40 @@ fn least_limit(exercise: Exercise, limits: Limits, dimension: Dimension) -> Limi
     :width => (limits.max_width, notation.choices_width(exercise.answers))
   }
 
-  var too_low: Limit = given, enough: Limit = given
-  loop {
-    if too_low >= ample { return none }
-    enough = min(2 * too_low, ample)
-    if is_written(exercise, with_limit(limits, dimension, enough)) { break }
-    too_low = enough
+  if given >= ample { return none }
+  var too_low: Limit = given, step = 1
+  var enough = estimated_limit(exercise, limits, dimension, given, ample)
+  if not is_written(exercise, with_limit(limits, dimension, enough)) { return none }
+
+  // A search that fails is the slow kind, so this comes down from above, in steps that double.
+  while enough - too_low > 1 {
+    limit = enough - min(step, (enough - too_low) / 2)
+    if is_written(exercise, with_limit(limits, dimension, limit)) {
+      step = 2 * (enough - limit)
+      enough = limit
+    } else {
+      too_low = limit
+    }
   }
 
+  enough
+}
+
+// About the least limit at which a quick search finds a fit, or `ample` if there's none below that.
+fn estimated_limit(
+  exercise: Exercise,
+  limits: Limits,
+  dimension: Dimension,
+  given: Limit,
+  ample: Limit,
+) -> Limit {
+  var too_low: Limit = given, enough: Limit = ample
   while enough - too_low > 1 {
-    middle = too_low + (enough - too_low) / 2
-    if is_written(exercise, with_limit(limits, dimension, middle)) {
-      enough = middle
+    limit = too_low + min(too_low, (enough - too_low) / 2)
+    if writer.fits_quickly(exercise, with_limit(limits, dimension, limit)) {
+      enough = limit
     } else {
-      too_low = middle
+      too_low = limit
     }
   }
 
