@@ -74,3 +74,12 @@ test "combinations are found even if no answer is one change away from the other
   expect fewest_additions(exercise_without(line, [1, 2]), room(1, line.size))
     == ["I would like to see a big cat.", "We would like to see a dog."]
 }
+
+test "combinations are found even if no sentence at all is one change away from every choice" {
+  line = "[They|All of us] really [notice|have seen] a big dog[| in the garden| right now]."
+  expect fewest_additions(exercise_without(line, [0, 1, 11]), room(1, line.size)) == [
+    "All of us really have seen a big dog right now.",
+    "They really notice a big dog in the garden.",
+    "They really notice a big dog.",
+  ]
+}

@@ -115,7 +115,10 @@ fn Search.regrow(edit self, lines: [Line]) -> List<Line> {
     var worth = List.filled(@weights.size, 0)
     for answer in missing { worth[answer] = @weights[answer] }
     var goal = Goal { seed, worth, is_thrifty: @rng.chance(0.5), leeway: @leeway(attempt) }
-    if goal.leeway.spare > 0 and @rng.chance(0.3) { goal.partner = @rng.choice(missing) }
+    if goal.leeway.spare > 0 and @rng.chance(0.3) {
+      goal.partners = @rng.sample(missing, min(missing.size, 3))
+    }
+
     attempt.push(@grower.grow(goal, edit @rng))
   }
 

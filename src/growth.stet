@@ -5,6 +5,8 @@ import ./notation
 import ./phrasebook { Phrasebook }
 import ./variation { Sentence, Variation }
 
+const crossings_per_partner = 40
+
 // A finished line, the positions of the answers that it accepts, and what else it accepts.
 pub data Line { text: Text, accepts: List<Int>, unlisted: List<Text> = [] }
 
@@ -13,7 +15,7 @@ pub data Goal {
   worth: List<Int>,  // what each answer is worth to this line, which is 0 if it isn't needed
   is_thrifty: Bool,  // whether to leave out answers that would be shorter on lines of their own
   leeway: Leeway = Leeway {},
-  partner: Int? = none,  // another answer, to start from a crossing of the two instead
+  partners: List<Int> = [],  // other answers to cross the seed with
 }
 
 pub type Grower {
@@ -40,6 +42,11 @@ pub fn Grower.grow(edit self, take goal: Goal, edit rng: Rng) -> Line {
   is_accepted[goal.seed] = crossing is none
 
   var candidates = @candidates(seed)
+  for partner in goal.partners {
+    candidates.append(@crossed_candidates(seed, partner, edit rng))
+    @work += crossings_per_partner * seed.text.size
+  }
+
   loop {
     openings = draft.openings(@max_width)
     move = @best_move(draft, openings, edit candidates, is_accepted, goal, edit rng) else break
@@ -65,9 +72,9 @@ pub fn Grower.grow(edit self, take goal: Goal, edit rng: Rng) -> Line {
 // A line only finds the choices that turn its seed into an answer. If a few combinations are
 // missing, the one sentence that can reach every choice may be among them.
 fn Grower.crossing(self, goal: Goal, edit rng: Rng) -> Sentence? {
-  partner = try goal.partner
-  if goal.leeway.spare == 0 { return none }
-  crossings = @sentences[goal.seed].crossings(@sentences[partner])
+  partner = try goal.partners.first()
+  if goal.leeway.spare == 0 or rng.chance(0.5) { return none }
+  crossings = @sentences[goal.seed].crossings(@sentences[partner], crossings_per_partner, edit rng)
   text = try rng.choice(crossings.filter(crossing => not @listed.has(crossing)))
   if @may_suggest(text) { Sentence(text) } else { none }
 }
@@ -125,6 +132,17 @@ fn Grower.candidates(self, seed: Sentence) -> List<Candidate> {
   }
 
   candidates
+}
+
+// An answer that differs from the seed in several places may have a choice that none has by itself.
+fn Grower.crossed_candidates(self, seed: Sentence, answer: Int, edit rng: Rng) -> List<Candidate> {
+  partner = @sentences[answer]
+  crossings = seed.crossings(partner, crossings_per_partner / 2, edit rng)
+    + partner.crossings(seed, crossings_per_partner / 2, edit rng)
+  crossings
+    .filter(crossing => not @listed.has(crossing))
+    .flat_map(crossing => seed.variations(Sentence(crossing)))
+    .map(variation => Candidate { answer, variation })
 }
 
 // What a choice gains for each character that it costs, or none if it isn't worth adding.

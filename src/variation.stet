@@ -1,4 +1,5 @@
 // Finds where two sentences differ, in whole words.
+import random { Rng }
 import unicode
 
 // In a long run of one word, a change is only tried near the run's ends. Trying it everywhere makes
@@ -33,12 +34,14 @@ pub fn Sentence.new(text: Str) -> Sentence {
   Sentence { text, can_cut }
 }
 
-// The words, and each space or sign between them.
-pub fn Sentence.pieces(self) -> List<Text> {
-  var pieces = List<Text>(), start = 0
+// A word, or a space or a sign between words.
+pub data Piece { start: Size, text: Text }
+
+pub fn Sentence.pieces(self) -> List<Piece> {
+  var pieces = List<Piece>(), start = 0
   for end in 1..=@text.size {
     if not @can_cut[end] { continue }
-    pieces.push(@text[start..end])
+    pieces.push(Piece { start, text: @text[start..end] })
     start = end
   }
 
@@ -54,19 +57,18 @@ fn is_word_character(character: Char) -> Bool {
       | :myanmar | :tibetan
 }
 
-// Each way to begin as this sentence does and end as `other` does, changing over at a word or a
-// sign that both have.
-pub fn Sentence.crossings(self, other: Sentence) -> List<Text> {
-  var crossings = Set<Text>(), at = 0
-  other_pieces = other.pieces()
-  for piece in @pieces() {
-    var other_at = 0
-    for other_piece in other_pieces {
-      if piece == other_piece { crossings.put("{@text[..at]}{other.text[other_at..]}") }
-      other_at += other_piece.size
-    }
+// Draws up to `count` ways to begin as this sentence does and end as `other` does, changing over at
+// a word or a sign that both have. Two long sentences have too many to try them all.
+pub fn Sentence.crossings(self, other: Sentence, count: Int, edit rng: Rng) -> List<Text> {
+  var other_starts = Map<Text, List<Int>>()
+  for piece in other.pieces() { other_starts.get_or_insert(piece.text, []).push(piece.start) }
+  shared = @pieces().filter(piece => other_starts.has(piece.text))
 
-    at += piece.size
+  var crossings = Set<Text>()
+  for _ in 0..count {
+    piece = rng.choice(shared) else break
+    other_start = rng.choice(other_starts[piece.text]) else panic("both have the piece")
+    crossings.put("{@text[..piece.start]}{other.text[other_start..]}")
   }
 
   crossings.into_list()

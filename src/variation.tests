@@ -47,6 +47,9 @@ test "a variation always gives the other sentence" (start: Text, a: Text, b: Tex
 }
 
 test "sentences cross at a word or a sign that both have" {
-  expect Sentence("a dog").crossings(Sentence("my old cat")) == ["a old cat", "a cat"]
-  expect Sentence("dog").crossings(Sentence("dogs")).is_empty()
+  var rng = random.new(0)
+  expect Sentence("a dog").crossings(Sentence("my old cat"), 99, edit rng).sorted()
+    == ["a cat", "a old cat"]
+  expect Sentence("dog").crossings(Sentence("dogs"), 99, edit rng).is_empty()
+  expect Sentence("a ".repeat(999)).crossings(Sentence("b ".repeat(999)), 5, edit rng).size == 5
 }
