@@ -17,6 +17,49 @@ type Dimension = lines | width
 
 // Returns none if the exercise is written as it is.
 pub fn find(listed: Listed, limits: Limits) -> Advice? {
+  spec exercise = listed.exercise
+  claim if result is none { writer.approved_text(exercise, limits) returned _ }
+  claim if result is not none { writer.approved_text(exercise, limits) failed _ }
+
+  // Each limit was enough, with the other unchanged, and one less wasn't.
+  claim if result?.max_lines is some(max_lines) {
+    max_lines > limits.max_lines
+      and writer.approved_text(exercise, Limits { ..limits, max_lines }) returned _
+      and writer.approved_text(exercise, Limits { ..limits, max_lines: max_lines - 1 }) failed _
+  }
+
+  claim if result?.max_width is some(max_width) {
+    max_width > limits.max_width
+      and writer.approved_text(exercise, Limits { ..limits, max_width }) returned _
+      and writer.approved_text(exercise, Limits { ..limits, max_width: max_width - 1 }) failed _
+  }
+
+  // None of them is needless.
+  claim if result?.additions is some(additions) {
+    every index in 0..additions.size {
+      any writer.approved_text(tried, tried_limits) failed _ {
+        tried.prompt == exercise.prompt
+          and tried.answers == exercise.answers + additions[..index] + additions[index + 1..]
+          and tried_limits == limits
+      }
+    }
+  }
+
+  // The additions were enough, below the answers and with the limits unchanged.
+  claim if result?.additions is some(additions) {
+    any writer.approved_text(tried, tried_limits) returned _ {
+      tried.prompt == exercise.prompt
+        and tried.answers == exercise.answers + additions
+        and tried_limits == limits
+    }
+  }
+
+  claim if result?.additions is some(additions) {
+    1 <= additions.size <= 10 and additions.is_sorted() and every sentence in additions {
+      not listed.wrong.has(sentence) and not exercise.answers.has(sentence)
+    }
+  }
+
   if is_written(listed.exercise, limits) { return none }
 
   Advice {
@@ -33,6 +76,13 @@ fn is_written(exercise: Exercise, limits: Limits) -> Bool {
 
 // Raises one of the limits, at which the exercise is reported, until the exercise is written.
 fn least_limit(exercise: Exercise, limits: Limits, dimension: Dimension) -> Limit? {
+  claim if result is some(least) {
+    least > (if dimension is :lines { limits.max_lines } else { limits.max_width })
+      and writer.approved_text(exercise, with_limit(limits, dimension, least)) returned _
+      and (with_limit(limits, dimension, least - 1) == limits
+        or writer.approved_text(exercise, with_limit(limits, dimension, least - 1)) failed _)
+  }
+
   // That's a line for each answer, or one line that has every answer as a choice.
   (given, ample) = match dimension {
     :lines => (limits.max_lines, exercise.answers.size)
@@ -46,6 +96,11 @@ fn least_limit(exercise: Exercise, limits: Limits, dimension: Dimension) -> Limi
 
   // A search that fails is the slow kind, so this comes down from above, in steps that double.
   while enough - too_low > 1 {
+    invariant given <= too_low < enough and step >= 1
+    invariant writer.approved_text(exercise, with_limit(limits, dimension, enough)) returned _
+    invariant too_low == given
+      or writer.approved_text(exercise, with_limit(limits, dimension, too_low)) failed _
+
     limit = enough - min(step, (enough - too_low) / 2)
     if is_written(exercise, with_limit(limits, dimension, limit)) {
       step = 2 * (enough - limit)
@@ -66,6 +121,8 @@ fn estimated_limit(
   given: Limit,
   ample: Limit,
 ) -> Limit {
+  claim if given < ample { given < result }
+
   var too_low: Limit = given, enough: Limit = ample
   while enough - too_low > 1 {
     limit = too_low + min(too_low, (enough - too_low) / 2)
@@ -116,6 +173,14 @@ fn may_suggest(additions: [Text], listed: Listed) -> Bool {
 fn without_needless(take additions: List<Text>, exercise: Exercise, limits: Limits) -> List<Text> {
   var index = 0
   while index < additions.size and additions.size > 1 {
+    invariant every needed in 0..index {
+      any writer.approved_text(tried, tried_limits) failed _ {
+        tried.prompt == exercise.prompt
+          and tried.answers == exercise.answers + additions[..needed] + additions[needed + 1..]
+          and tried_limits == limits
+      }
+    }
+
     fewer = additions[..index] + additions[index + 1..]
     if is_written(with_added(exercise, fewer), limits) {
       additions = fewer
@@ -133,6 +198,16 @@ fn with_added(exercise: Exercise, additions: [Text]) -> Exercise {
 }
 
 pub fn write(listed: Listed, advice: Advice) -> Text {
+  claim result.bytes
+    == "line {listed.line_number}: {listed.exercise.prompt}\n".bytes
+      + (if advice.max_lines is some(limit) { "fits with --max-lines {limit}\n".bytes } else { [] })
+      + (if advice.max_width is some(limit) { "fits with --max-width {limit}\n".bytes } else { [] })
+      + if advice.additions is some(additions) {
+        "fits if you add:\n".bytes + additions.join("\n").bytes + ['\n']
+      } else {
+        "found nothing to add\n".bytes
+      }
+
   var block = "line {listed.line_number}: {listed.exercise.prompt}\n"
   if advice.max_lines is some(limit) { block.add("fits with --max-lines {limit}\n") }
   if advice.max_width is some(limit) { block.add("fits with --max-width {limit}\n") }

@@ -36,6 +36,10 @@ pub fn parse(list: Str) -> List<Listed> {
   // Each answer and each mark goes to the nearest prompt above it, and to no other.
   claim if succeeds { is_grouping(result, trimmed_lines(list)) }
   claim if succeeds {
+    result.map(listed => listed.line_number) == prompt_line_numbers(trimmed_lines(list))
+  }
+
+  claim if succeeds {
     every listed in result { is_consistent(listed) }
   }
 
@@ -67,6 +71,12 @@ fn trimmed(line: Str) -> Str {
 
 spec fn answers_in(lines: [Str]) -> [Text] {
   lines.filter(line => is_sentence(line) and not line.starts_with("! ")).map(line => "{line}")
+}
+
+spec fn prompt_line_numbers(lines: [Str]) -> [Int] {
+  last = lines.last() else return []
+  prompt_line_numbers(lines[..lines.size - 1])
+    + if last.starts_with("?") { [lines.size] } else { [] }
 }
 
 spec type Entry = prompt([u8]) | sentence([u8])
@@ -126,6 +136,10 @@ spec fn is_in_place(lines: [Str], index: Int) -> Bool {
 
 fn group_lines(lines: [Str]) -> List<Listed> {
   claim if succeeds { is_grouping(result, lines) }
+  claim if succeeds {
+    result.map(listed => listed.line_number) == prompt_line_numbers(lines)
+  }
+
   claim succeeds == is_well_formed(lines)
 
   // No line is lost or made up: each is blank, a prompt, a mark or an answer.
@@ -140,6 +154,7 @@ fn group_lines(lines: [Str]) -> List<Listed> {
     invariant exercises.flat_map(listed => listed.exercise.answers) == answers_in(lines[..index])
     invariant entries_of(exercises, false) == entries_in(lines[..index], false)
     invariant entries_of(exercises, true) == entries_in(lines[..index], true)
+    invariant exercises.map(listed => listed.line_number) == prompt_line_numbers(lines[..index])
     invariant every earlier in 0..index { is_in_place(lines, earlier) }
 
     if problem_at(lines, index) is some(problem) {
@@ -162,6 +177,8 @@ fn group_lines(lines: [Str]) -> List<Listed> {
 fn add_sentence(edit exercises: List<Listed>, sentence: Str, is_wrong: Bool) {
   require not exercises.is_empty()
   claim exercises.size == old exercises.size
+  claim exercises.map(listed => listed.line_number)
+    == (old exercises).map(listed => listed.line_number)
   claim entries_of(exercises, is_wrong)
     == entries_of(old exercises, is_wrong) + [Entry.sentence(sentence.bytes)]
   claim entries_of(exercises, not is_wrong) == entries_of(old exercises, not is_wrong)

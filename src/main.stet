@@ -135,6 +135,23 @@ fn write_or_report(exercises: [Listed], limits: Limits) -> Outcome {
 
 // Returns a block of advice for each exercise that would be reported.
 fn advice_blocks(exercises: [Listed], limits: Limits) -> List<Text> {
+  // Every block is the advice that was found for one of the exercises, under these limits.
+  claim every block in result {
+    any advice.write(listed, found) returned written {
+      written == block
+        and exercises.has(listed)
+        and advice.find(listed, limits) returned some(found)
+    }
+  }
+
+  // No exercise is passed over.
+  claim every listed in exercises {
+    advice.find(listed, limits) returned none
+      or any advice.write(advised, _) returned block { advised == listed and result.has(block) }
+  }
+
+  claim result.size == advice.write.calls.size
+
   var blocks = List<Text>()
   for listed in exercises {
     if advice.find(listed, limits) is some(found) { blocks.push(advice.write(listed, found)) }

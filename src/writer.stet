@@ -8,6 +8,8 @@ pub type Unfit = answer_too_long(Text) | no_way_found
 
 // The exercise as it goes into the quiz. If this fails, the exercise is reported.
 pub fn approved_text(exercise: Exercise, limits: Limits) -> Text {
+  claim if succeeds { review.approve(result, exercise, limits) returned _ }
+
   text = write(exercise, limits)
   review.approve(text, exercise, limits)
   text
