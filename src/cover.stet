@@ -64,7 +64,11 @@ pub fn find_additions(
   found
 }
 
-fn unlisted(lines: [Line]) -> Set<Text> { Set.of(lines.flat_map(line => line.unlisted)) }
+fn unlisted(lines: [Line]) -> Set<Text> {
+  var sentences = Set<Text>()
+  for line in lines { sentences.extend(line.unlisted) }
+  sentences
+}
 
 fn Search.fit(edit self, effort: Effort) -> List<Line>? {
   var lines = List<Line>()
@@ -89,8 +93,9 @@ fn Search.shorten(edit self, take lines: List<Line>, effort: Effort) -> List<Lin
     fruitless += 1
     attempt = @regrow(best)
     if not @missing(attempt).is_empty() { continue }
-    if bulk(attempt) < bulk(best) { fruitless = 0 }
-    if bulk(attempt) <= bulk(best) { best = attempt }
+    (attempt_bulk, best_bulk) = (bulk(attempt), bulk(best))
+    if attempt_bulk < best_bulk { fruitless = 0 }
+    if attempt_bulk <= best_bulk { best = attempt }
   }
 
   best
