@@ -97,6 +97,8 @@ fn least_limit(exercise: Exercise, limits: Limits, dimension: Dimension) -> Limi
   // A search that fails is the slow kind, so this comes down from above, in steps that double.
   while enough - too_low > 1 {
     invariant given <= too_low < enough and step >= 1
+
+    // Both ends have been tried, so this holds even if the search fails at some higher limit.
     invariant writer.approved_text(exercise, with_limit(limits, dimension, enough)) returned _
     invariant too_low == given
       or writer.approved_text(exercise, with_limit(limits, dimension, too_low)) failed _

@@ -83,3 +83,47 @@ test "combinations are found even if no sentence at all is one change away from 
     "They really notice a big dog.",
   ]
 }
+
+// Without spaces of their own, these run together into new words, marks and prompts.
+table Fragment | text: Str {
+  word         | "dog"
+  phrase       | "we can see"
+  space        | " "
+  bang         | "!"
+  question     | "?"
+  special      | `[|\`
+  japanese     | "犬だ"
+}
+
+type Choice = List<Fragment> where it.size <= 2
+data Pair { first: Choice, second: Choice }
+
+fn Pair.texts(self) -> List<Text> {
+  [@first, @second].map(choice => choice.map(fragment => fragment.text).join(""))
+}
+
+// This follows the advice as a teacher would, from the printed block to the text of a list.
+test "each printed remedy works, whatever the sentences are made of" (
+  head: Pair,
+  tail: Pair,
+  is_marked: Bool,
+) {
+  set_time_limit(120s)
+  sentences = head.texts().flat_map(start => tail.texts().map(end => "{start} a long way {end}"))
+  list = "? p\n{sentences[..3].join("\n")}\n" + if is_marked { "! {sentences[3]}\n" } else { "" }
+  [listed] = answer_list.parse(list) catch _ { return } else return
+  width =
+    listed.exercise.answers.map(answer => notation.width(answer)).max() else panic("no answers")
+  limits = room(1, width + 12)
+  advice = find(listed, limits) else return
+
+  lines = write(listed, advice).lines()
+  more_lines = lines[1].trim_prefix("fits with --max-lines ").to_int() else panic("no lines")
+  more_width = lines[2].trim_prefix("fits with --max-width ").to_int() else panic("no width")
+  expect is_written(listed.exercise, room(more_lines, limits.max_width))
+  expect is_written(listed.exercise, room(1, more_width))
+  if lines[3..] == ["found nothing to add"] { return }
+
+  [extended] = answer_list.parse(list + lines[4..].join("\n")) else panic("it added a prompt")
+  expect extended.wrong == listed.wrong and is_written(extended.exercise, limits)
+}

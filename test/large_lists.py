@@ -16,12 +16,11 @@ WORDS = "I we you see saw can the a dog cat big old red house go went to my very
 rng = random.Random(1)
 
 
-def run(exercises):
+def run(exercises, *options):
     # No sentence here needs escaping, so the old writer's output is also a teacher's list.
     listed = quiz_format.write(exercises)
-    return subprocess.run(
-        [os.environ["PROGRAM"]], input=listed, encoding="utf-8", capture_output=True, timeout=300
-    )
+    command = [os.environ["PROGRAM"], *options]
+    return subprocess.run(command, input=listed, encoding="utf-8", capture_output=True, timeout=300)
 
 
 def expect_written(exercises):
@@ -69,3 +68,15 @@ unrelated = Exercise("unrelated", [" ".join(rng.choices(WORDS, k=8)) for _ in ra
 result = run([unrelated])
 assert (result.returncode, result.stdout) == (1, "")
 assert quiz_format.write([unrelated]) in result.stderr
+
+# Marks don't slow a list down, and the last of 200,000 lines is the one that's named.
+marks = [f"! {answer}." for answer in unrelated.answers[1:]] + [f"! {unrelated.answers[0]}"]
+result = run([Exercise("marked", unrelated.answers + marks)])
+assert result.returncode == 2 and "line 200001: " in result.stderr, result.stderr[:1000]
+
+# Advice on a hundred answers finds the eight that were forgotten, and is the same each time.
+line = "[I|We|You] [can|could] [see|hear|notice] [the|a] [dog|cat|fox] in the garden."
+answers = rng.sample(quiz_format.expand(line), 108)
+first, second = (run([Exercise("p", answers[8:])], "--advise", "--max-lines", "1") for _ in range(2))
+assert first.stdout.endswith("fits if you add:\n" + "\n".join(sorted(answers[:8])) + "\n"), first
+assert first.stdout == second.stdout, "the advice changed between runs"
