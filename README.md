@@ -23,6 +23,9 @@ In a list, each exercise is a prompt after a `?`, and then its sentences. This i
     Ich kaufe mir ein Auto.
     Ich kaufe mir einen Wagen.
 
+**Don't forget a prompt's `?`.** Right below an answer, a prompt without it reads as one more answer,
+and so do the sentences under it. Leave a blank line between exercises, and that mistake is refused.
+
 `tmp/main example.txt` prints the quiz. With no file, it reads standard input.
 
     ? Ich sehe den Hund.
@@ -33,14 +36,14 @@ In a list, each exercise is a prompt after a `?`, and then its sentences. This i
 
 An exercise may have 4 answer lines of 80 characters, unless `--max-lines` or `--max-width` says
 otherwise. One that doesn't fit is left out of the quiz and printed on standard error, with the
-reason and all of its answers. Try `tmp/main --max-lines 1 --max-width 30 example.txt`.
+reason and all of its answers and marks. Try `tmp/main --max-lines 1 --max-width 30 example.txt`.
 
 | Exit code | Meaning |
 |-|-|
-| 0 | Every exercise was written. |
-| 1 | Some were reported, and the rest were written. |
+| 0 | Every exercise was written, or with `--advise`, would be. |
+| 1 | Some were reported, and the rest were written. With `--advise`, there's advice. |
 | 2 | A wrong option, an unreadable or malformed list, or no main.foreign. Nothing was written. |
-| 3 | The quiz or a report couldn't be written in full. |
+| 3 | The quiz, a report or the advice couldn't be written in full. |
 | 101 | The program crashed, its Python process was killed, or the help couldn't be printed. |
 
 The search is a heuristic. Its lines may not be the shortest, and "found no way to fit" doesn't
@@ -49,26 +52,74 @@ seconds. A million answers in one exercise took 25 seconds and 400 MB. With limi
 usual ones, the time can grow with the square of an exercise's answers: 16,000 unrelated ones took
 16 seconds with `--max-lines 1000000`.
 
+## Making an exercise fit
+With `--advise`, it prints no quiz and no reports, but advice for each exercise that would be
+reported. Say that this is list.txt:
+
+    ? I am tired.
+    Estoy cansado.
+    Estoy cansada.
+    Yo estoy cansado.
+
+`tmp/main --advise --max-lines 1 --max-width 40 list.txt` prints:
+
+    line 1: I am tired.
+    fits with --max-lines 2
+    fits with --max-width 47
+    fits if you add:
+    Yo estoy cansada.
+
+Any one of the three is enough. To add the sentences, paste them all, in that order, at the end of the
+exercise. There are ten at most, and each recombines the exercise's own phrases.
+
+The program knows no grammar, so read them first. To turn one down, put it among the exercise's
+answers after a `!` and a plain space, as in `! I have a automobile.` The advice then has another
+addition, or says `found nothing to add`. Any other line that starts with `!` is an answer.
+
+The search may miss an addition. We drew 400 exercises of up to a hundred answers that fitted, and were
+reported once one to three answers were dropped. **It found nothing to add for 1 of the 400,** and
+never suggested more sentences than were dropped. `PROGRAM=tmp/main test/dropped_answers.py 400`
+repeats that in about ten minutes.
+
+Advice runs the search many times. For a hundred answers it took 3 to 26 seconds, and about a minute
+when each was hundreds of words long or repeated one character dozens of times. A thousand unrelated
+answers took 41 seconds.
+
 ## What's proved and what's tested
 **Checked on every run, by a check that's proved exact and can't be skipped.** An exercise is printed
 only if it's within the limits, and the old reader expands it to the same prompt and the same
 sentences as the list: none added, and none lost. The proof takes the old reader's word.
 
+Advice is checked on every run too, and it's proved that these checks can't be skipped.
+- Each remedy was tried, and the exercise was written and passed the check above. It was also tried,
+  and wasn't written, at one less than each limit, and without each suggested sentence in turn.
+- There are one to ten suggestions, in order, and none is marked wrong or already listed.
+
 **Proved,** for runs that aren't cut short by a crash or a signal.
 - The check uses the limits that the options give, and the list that was read.
 - The input is read once, with no limit on its size. It's refused only if it can't be read, isn't
   UTF-8 or is malformed.
-- Once the list's lines are trimmed, each sentence goes to the nearest prompt above it and to no
-  other. No prompt or sentence is lost, added, changed or reordered. A list is refused exactly when
-  its lines break the format, and then no quiz is printed and the exit code is 2.
-- Every exercise that was read is either in the quiz or reported. The bytes of a report are the
-  reason, and then the exercise's prompt and all of its answers, unchanged.
-- Once the list is read, the exit code is 3 if writing the quiz or a report failed. Otherwise it's 1
-  if an exercise was reported, and 0 if none was.
+- Once the list's lines are trimmed, each answer and each mark goes to the nearest prompt above it
+  and to no other. No prompt, answer or mark is lost, added or changed, and each kind keeps its order.
+- A list is refused exactly when its lines break the format, or an exercise has only marks, or has a
+  sentence both listed and marked. Then nothing is printed on standard output, and the exit code is 2.
+  So a quiz never accepts a sentence that's marked wrong for its exercise.
+- Without `--advise`, every exercise that was read is either in the quiz or reported. The bytes of a
+  report are the reason, and then the exercise's prompt, its answers and its marks, unchanged.
+- With `--advise`, no quiz or report is printed, so a suggestion can't reach one. An exercise gets a
+  block exactly if it isn't written as it is. The block has its prompt, that prompt's line number, and
+  the remedies that were tried.
+- Once the list is read, the exit code is 3 if writing the quiz, a report or the advice failed.
+  Otherwise it's 1 if an exercise was reported or got advice, and 0 if none did.
 
 **Only tested.**
 - The search: that it finds a fit, and a compact one, and doesn't crash. Tests hide random bracketed
   lines, give it their sentences, and expect it to fit them in the same space.
+- That advice finds a remedy where there is one, with few sentences and no new word, and has its
+  blocks in the list's order.
+- That a later run does what the trial did, and reads a pasted suggestion as that same answer. Tests
+  follow each printed remedy on drawn exercises.
+- Which line a refusal names.
 - The Python reader. It's compared with an independent reader on every text of up to four symbols,
   and on drawn lines, both sound and damaged. Both readers follow the format that we defined.
 - That a whole quiz reads as its exercises do one by one, and has them in the list's order. Whole
@@ -85,7 +136,8 @@ sentences as the list: none added, and none lost. The proof takes the old reader
 |-|-|
 | main, answer_list | The command, and reading and writing the teacher's list |
 | old_quiz, review | Calling the Python module, and comparing its expansions with the list |
-| writer, cover | Choosing a few lines that accept every answer |
-| growth, draft | Growing one line, a choice at a time, while every combination is listed |
+| writer, cover | Choosing a few lines that accept every answer, for a quiz or with a few sentences added |
+| advice, phrasebook | Trying out remedies, and which sentences may be suggested |
+| growth, draft | Growing one line, a choice at a time, while every combination is listed or may be suggested |
 | variation, notation | Where two sentences differ, and how brackets are spelled |
 | second_reader.tests | The independent reader, which only tests use |

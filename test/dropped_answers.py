@@ -1,7 +1,7 @@
 #!/usr/bin/env python3
 """Drops one to three answers from exercises that fit, and follows every remedy that's advised.
 
-An argument sets how many exercises to try. README.md has the counts that this prints for 1000.
+An argument sets how many exercises to try. README.md has the counts that this prints for 400.
 """
 
 import os
