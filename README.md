@@ -106,9 +106,9 @@ Advice is checked on every run too, and it's proved that these checks can't be s
   So a quiz never accepts a sentence that's marked wrong for its exercise.
 - Without `--advise`, every exercise that was read is either in the quiz or reported. The bytes of a
   report are the reason, and then the exercise's prompt, its answers and its marks, unchanged.
-- With `--advise`, no quiz or report is printed, so a suggestion can't reach one. An exercise gets a
-  block exactly if it isn't written as it is. The block has its prompt, that prompt's line number, and
-  the remedies that were tried.
+- With `--advise`, standard output has the advice and no quiz, so a suggestion can't reach one. An
+  exercise gets a block exactly if it would be reported. The block has its prompt, that prompt's line
+  number, and the remedies that were tried.
 - Once the list is read, the exit code is 3 if writing the quiz, a report or the advice failed.
   Otherwise it's 1 if an exercise was reported or got advice, and 0 if none did.
 
