@@ -1,10 +1,11 @@
 # Notes
 
 ## Open questions
-- **Must the space after a mark's `!` be a plain one?** We say yes, since any other line that starts
-  with `!` is an answer. So `!` and then a tab, a no-break space or an invisible character gives an
-  answer, though it may look like a mark, and the sentence that it names can still be suggested.
-  Should such a line be refused?
+- **With `--optional-stop`, what if I list `I see.` and mark `! I see` wrong?** We refuse the list,
+  since `I see` then counts as listed, and rule 7 forbids accepting it. Should the mark keep that one
+  answer's stop required instead?
+- **Does `Bueno. . .` end in two stops or more?** We say yes, since spaces go with a stop, so it stays
+  as it is. So does `at 5 p.m. .`
 
 ## Rules that must always hold
 1. A student is never marked right for a sentence that I didn't list.
@@ -15,6 +16,10 @@
 6. Advice is true: if I follow any one remedy and run again, that exercise is written.
 7. A sentence that I marked wrong is never suggested or accepted.
 8. A suggestion never reaches a quiz until I list it myself.
+9. With `--optional-stop`, the final full stop is all that a student may leave out. An answer without
+   its stop then counts as listed, in all of these rules.
+10. Without that option, a list that isn't refused gives the same quiz and advice as before there was
+    one. Rule 6 comes first, so a sentence that would now be refused is no longer suggested.
 
 ## Other rules
 - A list is UTF-8. CR LF, and the spaces and byte-order marks around any line, are ignored, so lists
@@ -29,10 +34,17 @@
 - A line that would be a prompt, a mark or blank but for an invisible character at its start, such as
   a direction mark or a control character, is refused. Anywhere else, such a character is part of
   the text.
+- A line that starts with `!` and then an invisible character or any space but the plain one is
+  refused. So is one that starts with the wide `！` and then any space. An invisible character in
+  front of either makes no difference.
 - A mark's sentence is trimmed and compared as answers are, and is wrong for that exercise alone. A
   `!` with nothing after it is an answer.
 - A mark outside any exercise is refused, and so is an exercise that has only marks. So is one that
   has a sentence both listed and marked, at the first line that contradicts an earlier one.
+- With `--optional-stop`, an answer that ends in one `.` or `。` counts as listed again right below
+  itself, without that stop and any kind of space before it. If I typed that form too, it stays where
+  I put it. An answer that's only a stop stays as it is, and so does one with anything after its stop,
+  even a quotation mark or an invisible character.
 - Exercises keep their order, and two with the same prompt stay separate.
 - Brackets, bars and backslashes in a list are ordinary text, and are escaped in the quiz.
 - A line's width is its Unicode code points, with brackets and escapes. Prompts have no limit.
@@ -45,7 +57,7 @@
 - The same list and options always give the same quiz, and the same advice.
 - Reports and advice have my own characters, with nothing escaped, just as the quiz does. That includes
   direction marks and control characters, which a terminal may act on.
-- A report has the exercise's marks below its answers, in their order.
+- A report has just the lines that I typed, with the marks below the answers, in their order.
 - If a report can't be written, the rest of the quiz still is, and the exit code is 3.
 - A run that loses no output ends with a line on standard error that counts the exercises written,
   unless the list or an option was refused. If any was reported, that line mentions `--advise`. With
@@ -58,3 +70,6 @@
 - A suggestion isn't already listed, and has only words from that exercise's answers. In a script
   without spaces, each character counts as a word. Once it's pasted, it reads as that same answer, so
   it never looks like a prompt or a mark, or has a space at either end.
+- With `--optional-stop`, advice is for a run with that option. A sentence is suggested once, with its
+  stop, and counts once toward the ten. A mark turns it down whether or not the mark has the stop.
+  Where answers have stops, a suggestion ends as one of the answers does: in the same sign, or in none.
