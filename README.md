@@ -74,7 +74,9 @@ exercise. There are ten at most, and each recombines the exercise's own phrases.
 
 The program knows no grammar, so read them first. To turn one down, put it among the exercise's
 answers after a `!` and a plain space, as in `! I have a automobile.` The advice then has another
-addition, or says `found nothing to add`. Any other line that starts with `!` is an answer.
+addition, or says `found nothing to add`. A line that only looks like such a mark is refused: `!` and
+then a tab, a no-break space or an invisible character, or the wide `！` and a space. Any other line
+that starts with `!` is an answer, as `!Gâi tsēs` is.
 
 The search may miss an addition. We drew 400 exercises of up to a hundred answers that fitted, and were
 reported once one to three answers were dropped. **It found nothing to add for 1 of the 400,** and

@@ -69,6 +69,13 @@ test "a combination that would read as a mark isn't suggested" {
   expect fewest_additions(exercise_of(answers.replace("!", "*")), limits) == ["* we see"]
 }
 
+test "a combination that would be refused for looking like a mark isn't suggested" {
+  answers = "Oh!\u{a0}we see\nOh!,\u{a0}we see\n!,\u{a0}we see"
+  limits = room(1, "[Oh|]![,|] we see".size)
+  expect fewest_additions(exercise_of(answers), limits) is none
+  expect fewest_additions(exercise_of(answers.replace("!", "*")), limits) == ["*\u{a0}we see"]
+}
+
 test "combinations are found even if no answer is one change away from the others" {
   line = "[I|We] would like to see a [dog|big cat]."
   expect fewest_additions(exercise_without(line, [1, 2]), room(1, line.size))

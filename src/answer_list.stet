@@ -15,6 +15,7 @@ pub table Problem     | message: Str {
   other_question_mark | "this looks like a prompt, but its question mark isn't the plain ?"
   stray_mark          | "this ! line isn't in an exercise; put it among the exercise's answers"
   disguised_mark      | "this looks like a ! line, but starts with an invisible character"
+  lookalike_mark      | "this looks like a ! line, but doesn't start with the plain ! and a plain space"
   only_marks          | "the exercise has no answers, only sentences that are marked wrong"
   listed_and_wrong    | "this sentence is both listed as an answer and marked wrong"
 }
@@ -127,6 +128,7 @@ spec fn is_in_place(lines: [Str], index: Int) -> Bool {
   if line.has('\r') or line.contains("\u{feff}") { return false }
   if line.chars.any(is_other_break) or starts_with_other_mark(line) { return false }
   if visible_part(line).starts_with("! ") and not line.starts_with("! ") { return false }
+  if is_lookalike_mark(line) { return false }
   if line.starts_with("?") {
     return line != "?" and index + 1 < lines.size and is_sentence(lines[index + 1])
   }
@@ -252,6 +254,7 @@ fn problem_at(lines: [Str], index: Size) -> Problem? {
   visible = visible_part(line)
   if is_answer_or_mark(line) and not is_answer_or_mark(visible) { return :disguised }
   if is_mark(visible) and not is_mark(line) { return :disguised_mark }
+  if is_lookalike_mark(line) { return :lookalike_mark }
 
   none
 }
@@ -264,6 +267,16 @@ fn is_other_break(character: Char) -> Bool {
 // A keyboard for Japanese or Arabic types its own question mark, where the teacher meant a prompt.
 fn starts_with_other_mark(line: Str) -> Bool {
   visible_part(line).chars.first() is some(first) and other_question_marks.chars.has(first)
+}
+
+// As an answer, such a line would make the quiz accept what the teacher meant to turn down.
+fn is_lookalike_mark(line: Str) -> Bool {
+  (_, start) = unicode.split_prefix_where(line, is_invisible)
+  if start.strip_prefix("!")?.chars.first() is some(next) {
+    return next != ' ' and is_invisible(next)
+  }
+
+  start.strip_prefix("！")?.chars.first() is some(next) and next.is_space()
 }
 
 fn visible_part(line: Str) -> Str { unicode.trim_where(line, is_invisible) }

@@ -157,8 +157,16 @@ test "a mark names a wrong sentence for its own exercise, wherever it is among t
 }
 
 test "any other line that starts with ! is an answer" {
-  answer = each("!Gâi tsēs", "!", "!! a", "!\ta", "\u{200f}!a")
+  answer = each("!Gâi tsēs", "!", "!! a", "\u{200f}!a", "！", "！a", "！\u{200b}a", "a！ b")
   expect contents(parse("? p\n{answer} ")) == [(Exercise { prompt: "p", answers: [answer] }, [])]
+}
+
+test "a line that only looks like a mark is refused" {
+  start =
+    each("!\t", "!\u{a0}", "!\u{3000}", "!\u{200b}", "!\u{200f} ", "！ ", "！\t", "！\u{3000}")
+  expect parse(
+    "? p\na\n{each("", " ", "\u{200f}")}{start}{each("b", "\u{200f}")}"
+  ) fails InvalidList { line_number: 3, problem: :lookalike_mark }
 }
 
 test "a sentence that is both listed and marked is refused at the later line" {

@@ -129,6 +129,19 @@ test "a report has the marks below the answers, in their order" with scenarios {
 
 const tired = "? I am tired.\nEstoy cansado.\nEstoy cansada.\nYo estoy cansado.\n"
 
+test "a line that only looks like a mark is refused" with scenarios {
+  with_tool(() => {
+    problem = "this looks like a ! line, but doesn't start with the plain ! and a plain space"
+    options = each("", "--advise")
+    expect run_command(options, input: "{tired}!\u{a0}Yo estoy cansada.\n")
+      == refusal("line 5: {problem}")
+    expect run_command(
+      options,
+      input: "? I like cats.\n猫が好きです。\n！\u{3000}猫を好きだです。\n",
+    ) == refusal("line 3: {problem}")
+  })
+}
+
 test "there's no advice if everything fits, or if the list is refused" with scenarios {
   with_tool(() => {
     expect run_command("--advise", input: "{tired}\n{cars}")

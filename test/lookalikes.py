@@ -28,6 +28,13 @@ for mark in filter(is_invisible, ALL):
         expect_refused(f"? Ja\nYes\n{mark}\nNein\nNo\n", line_number=3)
         expect_refused(f"? Ja\nYes\n{mark}! No\n", line_number=3)
 
+# Nor may it become an answer when its mark has another space, or the wide exclamation mark.
+for gap in [*filter(is_invisible, ALL), *SPACES]:
+    if gap not in " \n":
+        expect_refused(f"? Ja\nYes\n!{gap}No\n", line_number=3)
+for space in SPACES:
+    expect_refused(f"? Ja\nYes\n！{space}No\n", line_number=3)
+
 # Lines that an editor may show apart mustn't become one sentence, or one prompt.
 for mark in filter(is_line_break, ALL):
     if mark != "\n":
