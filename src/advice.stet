@@ -17,7 +17,7 @@ type Dimension = lines | width
 
 // Returns none if the exercise is written as it is.
 pub fn find(listed: Listed, limits: Limits) -> Advice? {
-  spec exercise = listed.exercise
+  spec exercise = listed.accepted()
   claim if result is none { writer.approved_text(exercise, limits) returned _ }
   claim if result is not none { writer.approved_text(exercise, limits) failed _ }
 
@@ -38,8 +38,7 @@ pub fn find(listed: Listed, limits: Limits) -> Advice? {
   claim if result?.additions is some(additions) {
     every index in 0..additions.size {
       any writer.approved_text(tried, tried_limits) failed _ {
-        tried.prompt == exercise.prompt
-          and tried.answers == exercise.answers + additions[..index] + additions[index + 1..]
+        is_extended(tried, listed, additions[..index] + additions[index + 1..])
           and tried_limits == limits
       }
     }
@@ -48,9 +47,7 @@ pub fn find(listed: Listed, limits: Limits) -> Advice? {
   // The additions were enough, below the answers and with the limits unchanged.
   claim if result?.additions is some(additions) {
     any writer.approved_text(tried, tried_limits) returned _ {
-      tried.prompt == exercise.prompt
-        and tried.answers == exercise.answers + additions
-        and tried_limits == limits
+      is_extended(tried, listed, additions) and tried_limits == limits
     }
   }
 
@@ -60,13 +57,20 @@ pub fn find(listed: Listed, limits: Limits) -> Advice? {
     }
   }
 
-  if is_written(listed.exercise, limits) { return none }
+  accepted = listed.accepted()
+  if is_written(accepted, limits) { return none }
 
   Advice {
-    max_lines: least_limit(listed.exercise, limits, :lines),
-    max_width: least_limit(listed.exercise, limits, :width),
+    max_lines: least_limit(accepted, limits, :lines),
+    max_width: least_limit(accepted, limits, :width),
     additions: fewest_additions(listed, limits),
   }
+}
+
+// What a run is to accept once `additions` are pasted below the answers.
+spec fn is_extended(tried: Exercise, listed: Listed, additions: [Text]) -> Bool {
+  tried.prompt == listed.exercise.prompt
+    and tried.answers == listed.final_stop.counted(listed.exercise.answers + additions)
 }
 
 fn is_written(exercise: Exercise, limits: Limits) -> Bool {
@@ -146,7 +150,7 @@ fn with_limit(limits: Limits, dimension: Dimension, limit: Limit) -> Limits {
 }
 
 fn fewest_additions(listed: Listed, limits: Limits) -> List<Text>? {
-  exercise = listed.exercise
+  exercise = listed.accepted()
   if exercise.answers.any(answer => notation.width(answer) > limits.max_width) { return none }
 
   phrasebook = Phrasebook(exercise.answers, listed.wrong)
@@ -154,8 +158,8 @@ fn fewest_additions(listed: Listed, limits: Limits) -> List<Text>? {
   for proposal in reverse proposals {
     // The order of the answers steers the writer, so they're tried in the order that's printed.
     additions = proposal.sorted()
-    if may_suggest(additions, listed) and is_written(with_added(exercise, additions), limits) {
-      return without_needless(additions, exercise, limits)
+    if may_suggest(additions, listed) and is_written(with_added(listed, additions), limits) {
+      return without_needless(additions, listed, limits)
     }
   }
 
@@ -164,27 +168,27 @@ fn fewest_additions(listed: Listed, limits: Limits) -> List<Text>? {
 
 // The search keeps to these rules too, but it isn't proved.
 fn may_suggest(additions: [Text], listed: Listed) -> Bool {
-  1 <= additions.size <= max_additions and additions.all(sentence => {
-    not listed.wrong.has(sentence)
-      and not listed.exercise.answers.has(sentence)
-      and answer_list.reads_as_answer(sentence)
-  })
+  answers = listed.accepted().answers
+  1 <= additions.size <= max_additions
+    and listed.final_stop.accepted(additions).all(sentence => not listed.wrong.has(sentence))
+    and additions.all(
+      sentence => not answers.has(sentence) and answer_list.reads_as_answer(sentence)
+    )
 }
 
 // Dropping one sentence can make another needless, so after each drop they're all tried again.
-fn without_needless(take additions: List<Text>, exercise: Exercise, limits: Limits) -> List<Text> {
+fn without_needless(take additions: List<Text>, listed: Listed, limits: Limits) -> List<Text> {
   var index = 0
   while index < additions.size and additions.size > 1 {
     invariant every needed in 0..index {
       any writer.approved_text(tried, tried_limits) failed _ {
-        tried.prompt == exercise.prompt
-          and tried.answers == exercise.answers + additions[..needed] + additions[needed + 1..]
+        is_extended(tried, listed, additions[..needed] + additions[needed + 1..])
           and tried_limits == limits
       }
     }
 
     fewer = additions[..index] + additions[index + 1..]
-    if is_written(with_added(exercise, fewer), limits) {
+    if is_written(with_added(listed, fewer), limits) {
       additions = fewer
       index = 0
     } else {
@@ -195,8 +199,9 @@ fn without_needless(take additions: List<Text>, exercise: Exercise, limits: Limi
   additions
 }
 
-fn with_added(exercise: Exercise, additions: [Text]) -> Exercise {
-  Exercise { prompt: exercise.prompt, answers: exercise.answers + additions }
+fn with_added(listed: Listed, additions: [Text]) -> Exercise {
+  answers = listed.final_stop.accepted(listed.exercise.answers + additions)
+  Exercise { prompt: listed.exercise.prompt, answers }
 }
 
 pub fn write(listed: Listed, advice: Advice) -> Text {

@@ -57,9 +57,9 @@ test "if one addition is marked wrong, another is found" {
 }
 
 test "a sentence that isn't needed is dropped" {
-  exercise = exercise_without("[I|We] can see a [dog|cat].", [3]).exercise
+  listed = exercise_without("[I|We] can see a [dog|cat].", [3])
   additions: List<Text> = ["I can see a cat.", "We can see a cat.", "We can see a dog."]
-  expect without_needless(additions, exercise, room(1, 27)) == ["We can see a cat."]
+  expect without_needless(additions, listed, room(1, 27)) == ["We can see a cat."]
 }
 
 test "a combination that would read as a mark isn't suggested" {

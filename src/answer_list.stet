@@ -2,6 +2,7 @@
 // its accepted sentences, one on each line. Among them, a mark such as `! I has a car.` names a
 // sentence that's wrong. Brackets mean nothing here.
 import unicode
+import ./full_stop { FinalStop }
 import ./old_quiz { Exercise }
 
 pub table Problem     | message: Str {
@@ -18,6 +19,7 @@ pub table Problem     | message: Str {
   lookalike_mark      | "this looks like a ! line, but doesn't start with the plain ! and a plain space"
   only_marks          | "the exercise has no answers, only sentences that are marked wrong"
   listed_and_wrong    | "this sentence is both listed as an answer and marked wrong"
+  optional_and_wrong  | "this sentence is both accepted without its full stop and marked wrong"
 }
 
 // Every other sign that Unicode calls a question mark, apart from those that open a sentence, as ¿.
@@ -28,12 +30,18 @@ pub data InvalidList { line_number: Int, problem: Problem }
 
 // An exercise as the list has it.
 pub data Listed {
-  line_number: Int,  // of the prompt
-  exercise: Exercise,
+  line_number: Int,        // of the prompt
+  exercise: Exercise,      // with just the answers that were typed
   wrong: List<Text> = [],  // the sentences that are marked wrong, which aren't answers
+  final_stop: FinalStop = :required,
 }
 
-pub fn parse(list: Str) -> List<Listed> {
+// The exercise with every sentence that the quiz is to accept.
+pub fn Listed.accepted(self) -> Exercise {
+  Exercise { prompt: @exercise.prompt, answers: @final_stop.accepted(@exercise.answers) }
+}
+
+pub fn parse(list: Str, final_stop: FinalStop = :required) -> List<Listed> {
   // Each answer and each mark goes to the nearest prompt above it, and to no other.
   claim if succeeds { is_grouping(result, trimmed_lines(list)) }
   claim if succeeds {
@@ -41,18 +49,18 @@ pub fn parse(list: Str) -> List<Listed> {
   }
 
   claim if succeeds {
-    every listed in result { is_consistent(listed) }
+    every listed in result { listed.final_stop == final_stop and is_consistent(listed) }
   }
 
   // A list is refused only if a line is out of place, or an exercise's marks make no sense.
   claim succeeds
-    == (is_well_formed(trimmed_lines(list)) and any group_lines(_) returned grouped {
+    == (is_well_formed(trimmed_lines(list)) and any group_lines(_, _) returned grouped {
       is_grouping(grouped, trimmed_lines(list))
-        and every listed in grouped { is_consistent(listed) }
+        and every listed in grouped { listed.final_stop == final_stop and is_consistent(listed) }
     })
 
   lines = trimmed_lines(list)
-  exercises = group_lines(lines)
+  exercises = group_lines(lines, final_stop)
   for listed in exercises { check_marks(listed, lines) }
   exercises
 }
@@ -111,10 +119,10 @@ spec fn exercise_entries(listed: Listed, are_marks: Bool) -> [Entry] {
     + sentences.map(sentence => Entry.sentence(sentence.bytes))
 }
 
-// It has answers, and none of them is marked wrong.
+// It has answers, and nothing that they count as is marked wrong.
 pub spec fn is_consistent(listed: Listed) -> Bool {
   not listed.exercise.answers.is_empty()
-    and every answer in listed.exercise.answers { not listed.wrong.has(answer) }
+    and every answer in listed.accepted().answers { not listed.wrong.has(answer) }
 }
 
 spec fn is_sentence(line: Str) -> Bool { line != "" and not line.starts_with("?") }
@@ -136,13 +144,16 @@ spec fn is_in_place(lines: [Str], index: Int) -> Bool {
   line == "" or (index > 0 and lines[index - 1] != "" and is_sentence(visible_part(line)))
 }
 
-fn group_lines(lines: [Str]) -> List<Listed> {
+fn group_lines(lines: [Str], final_stop: FinalStop) -> List<Listed> {
   claim if succeeds { is_grouping(result, lines) }
   claim if succeeds {
     result.map(listed => listed.line_number) == prompt_line_numbers(lines)
   }
 
   claim succeeds == is_well_formed(lines)
+  claim if succeeds {
+    every listed in result { listed.final_stop == final_stop }
+  }
 
   // No line is lost or made up: each is blank, a prompt, a mark or an answer.
   claim if succeeds { result.size == lines.count(line => line.starts_with("?")) }
@@ -165,7 +176,7 @@ fn group_lines(lines: [Str]) -> List<Listed> {
 
     if is_prompt(line) {
       exercise = Exercise { prompt: unicode.trim(line.trim_prefix("?")), answers: [] }
-      exercises.push(Listed { line_number: index + 1, exercise })
+      exercises.push(Listed { line_number: index + 1, exercise, final_stop })
     } else if is_mark(line) {
       add_sentence(edit exercises, marked_sentence(line), is_wrong: true)
     } else if is_answer_or_mark(line) {
@@ -205,21 +216,30 @@ fn check_marks(listed: Listed, lines: [Str]) {
 
   if listed.wrong.is_empty() { return }
   wrong = Set.of(listed.wrong)
-  if listed.exercise.answers.any(answer => wrong.has(answer)) {
-    fail InvalidList {
-      line_number: first_contradiction(lines, listed.line_number),
-      problem: :listed_and_wrong,
-    }
+  if listed.accepted().answers.any(answer => wrong.has(answer)) {
+    fail first_contradiction(listed, lines)
   }
 }
 
-// The number of the first line below a prompt that marks an answer above it, or the reverse.
-fn first_contradiction(lines: [Str], prompt_line_number: Int) -> Int {
+// Names the first line below the prompt that marks an answer above it, or the reverse.
+fn first_contradiction(listed: Listed, lines: [Str]) -> InvalidList {
   var is_wrong = Map<Text, Bool>()
-  for index in prompt_line_number..lines.size {
+  for index in listed.line_number..lines.size {
     line = lines[index]
-    sentence = if is_mark(line) { marked_sentence(line) } else { line }
-    if is_wrong.get_or_insert(sentence, is_mark(line)) != is_mark(line) { return index + 1 }
+    sentences: List<Text> = if is_mark(line) {
+      [marked_sentence(line)]
+    } else {
+      listed.final_stop.accepted([line])
+    }
+
+    for sentence in sentences {
+      if is_wrong.get_or_insert(sentence, is_mark(line)) == is_mark(line) { continue }
+      is_typed = listed.exercise.answers.has(sentence)
+      return InvalidList {
+        line_number: index + 1,
+        problem: if is_typed { :listed_and_wrong } else { :optional_and_wrong },
+      }
+    }
   }
 
   panic("the exercise has a contradiction")

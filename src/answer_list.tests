@@ -186,3 +186,17 @@ test "a mark that is alone, outside an exercise or behind an invisible character
     problem: :disguised_mark,
   }
 }
+
+test "an optional stop can't let in a sentence that is marked wrong" {
+  list = "? p\na\n? q\n{each("! a\nb\na.\na .", "a.\nb\n! a\n! b", "b.\n! a\na 。\n! b")}"
+  expect parse(list, :optional) fails InvalidList { line_number: 6, problem: :optional_and_wrong }
+  expect parse("? p\na\n! a\na.", :optional) fails InvalidList {
+    line_number: 3,
+    problem: :listed_and_wrong,
+  }
+}
+
+test "a mark that differs from an answer by a stop is no contradiction otherwise" {
+  expect parse("? p\na.\n! a")[0].accepted().answers == ["a."]
+  expect parse("? p\na\n! a.", :optional)[0].accepted().answers == ["a"]
+}

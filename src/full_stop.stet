@@ -6,6 +6,8 @@ pub type FinalStop = required | optional
 // The sentences that `answers` count as. Each is followed by its form without the stop, unless the
 // teacher typed that form too. It then stays where it is, since the order steers the writer.
 pub fn FinalStop.accepted(self, answers: [Text]) -> List<Text> {
+  claim result == @counted(answers)
+
   if self is :required { return copy answers }
 
   typed = Set.of(answers)
@@ -16,6 +18,19 @@ pub fn FinalStop.accepted(self, answers: [Text]) -> List<Text> {
   }
 
   sentences
+}
+
+// The same for claims, whose lists may be of any size.
+pub spec fn FinalStop.counted(self, answers: [Text]) -> [Text] {
+  if self is :required { answers } else { answers.flat_map(answer => forms(answer, answers)) }
+}
+
+spec fn forms(answer: Text, typed: [Text]) -> [Text] {
+  if without_stop(answer) is some(bare) and not typed.has("{bare}") {
+    [answer, "{bare}"]
+  } else {
+    [answer]
+  }
 }
 
 // Drops the final stop and the spaces before it. Returns none if the sentence doesn't end in a

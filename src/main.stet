@@ -1,4 +1,4 @@
-// fold-answers [--advise] [--max-lines N] [--max-width N] [LIST]
+// fold-answers [--advise] [--optional-stop] [--max-lines N] [--max-width N] [LIST]
 //
 // Reads a teacher's list and prints the quiz. An exercise that can't be written goes to standard
 // error, with all of its answers and marks. With --advise, it only prints how to make those fit.
@@ -8,6 +8,7 @@ import system
 import unix { Stderr }
 import ./advice
 import ./answer_list { InvalidList, Listed }
+import ./full_stop { FinalStop }
 import ./old_quiz { Exercise }
 import ./review { Defect, Limit, Limits }
 import ./writer { Unfit }
@@ -18,6 +19,7 @@ data Options {
   max_lines: Limit = 4,   // allow N answer lines in an exercise
   max_width: Limit = 80,  // allow N characters in an answer line
   advise: Bool,           // print no quiz, but say how to make each exercise fit
+  optional_stop: Bool,    // also accept each answer without its final full stop
 }
 
 Options is cli.Cli { list as "LIST" }
@@ -29,7 +31,7 @@ const output_lost: u8 = 3
 
 type NotUtf8 {}
 
-fn read_list(file: cli.File?) -> List<Listed> {
+fn read_list(file: cli.File?, final_stop: FinalStop) -> List<Listed> {
   claim before io.reader_or_stdin(path) { path == file?.path() }
 
   // The input is read once and in full, so no part of it is skipped.
@@ -43,18 +45,18 @@ fn read_list(file: cli.File?) -> List<Listed> {
     io.reader_or_stdin failed _
       or io.Reader.read_all failed _
       or any io.Reader.read_all(_, _) returned contents {
-        if contents.utf8() is some(list) { answer_list.parse(list) failed _ }
+        if contents.utf8() is some(list) { answer_list.parse(list, final_stop) failed _ }
       }
   }
 
   claim if succeeds {
     any io.Reader.read_all(_, _) returned contents {
-      contents.utf8() is some(list) and answer_list.parse(list) returned result
+      contents.utf8() is some(list) and answer_list.parse(list, final_stop) returned result
     }
   }
 
   bytes = io.reader_or_stdin(file?.path()).read_all()
-  answer_list.parse(bytes.utf8() else fail NotUtf8 {})
+  answer_list.parse(bytes.utf8() else fail NotUtf8 {}, final_stop)
 }
 
 fn explain_unfit(unfit: Unfit, limits: Limits) -> Text {
@@ -99,7 +101,7 @@ fn write_or_report(exercises: [Listed], limits: Limits) -> Outcome {
   claim every text in result.texts {
     any review.approve(approved, exercise, checked_limits) returned _ {
       approved == text
-        and exercises.any(listed => listed.exercise == exercise)
+        and exercises.any(listed => listed.accepted() == exercise)
         and checked_limits == limits
     }
   }
@@ -107,7 +109,7 @@ fn write_or_report(exercises: [Listed], limits: Limits) -> Outcome {
   // No exercise vanishes.
   claim every listed in exercises {
     report_exercise(listed, _) called or any review.approve(text, approved, _) returned _ {
-      approved == listed.exercise and result.texts.has(text)
+      approved == listed.accepted() and result.texts.has(text)
     }
   }
 
@@ -117,7 +119,7 @@ fn write_or_report(exercises: [Listed], limits: Limits) -> Outcome {
 
   var outcome = Outcome {}
   for listed in exercises {
-    text = writer.approved_text(listed.exercise, limits) catch e {
+    text = writer.approved_text(listed.accepted(), limits) catch e {
       reason = match e {
         Unfit(unfit) => explain_unfit(unfit, limits)
         Defect(defect) => explain_defect(defect)
@@ -197,13 +199,20 @@ fn main() -> u8 {
     any cli.read<Options>(_, _, _, _, _) returned options {
       if options.advise {
         any advice_blocks(exercises, _) returned blocks {
-          output == blocks.join("\n").bytes and read_list(_) returned exercises
+          output == blocks.join("\n").bytes and read_list(_, _) returned exercises
         }
       } else {
         any write_or_report(exercises, _) returned outcome {
-          output == outcome.texts.join("\n").bytes and read_list(_) returned exercises
+          output == outcome.texts.join("\n").bytes and read_list(_, _) returned exercises
         }
       }
+    }
+  }
+
+  // A stop is optional only if the command line says so.
+  claim before read_list(_, final_stop) {
+    any cli.read<Options>(_, _, _, _, _) returned options {
+      (final_stop is :optional) == options.optional_stop
     }
   }
 
@@ -211,7 +220,7 @@ fn main() -> u8 {
   claim before write_or_report(exercises, limits) {
     any cli.read<Options>(_, _, _, _, _) returned options {
       not options.advise
-        and read_list(options.list) returned exercises
+        and read_list(options.list, _) returned exercises
         and limits.max_lines == options.max_lines
         and limits.max_width == options.max_width
     }
@@ -220,7 +229,7 @@ fn main() -> u8 {
   claim before advice_blocks(exercises, limits) {
     any cli.read<Options>(_, _, _, _, _) returned options {
       options.advise
-        and read_list(options.list) returned exercises
+        and read_list(options.list, _) returned exercises
         and limits.max_lines == options.max_lines
         and limits.max_width == options.max_width
     }
@@ -236,7 +245,7 @@ fn main() -> u8 {
 
   // Once the list is read, the output is printed once, and the exit code says how that went.
   claim io.write_stdout.calls.size <= 1 and write_or_report.calls.size <= 1
-  claim after read_list(_) returned _ { io.write_stdout called }
+  claim after read_list(_, _) returned _ { io.write_stdout called }
   claim if io.write_stdout failed _ { result == 3 }
   claim if io.write_stdout returned _ and not report_exercise returned false {
     result == if report_exercise called or advice.write called { 1 } else { 0 }
@@ -246,7 +255,8 @@ fn main() -> u8 {
 
   options = cli.read<Options>("fold-answers") catch e { return cli.report(e) }
   limits = Limits { max_lines: options.max_lines, max_width: options.max_width }
-  exercises = read_list(options.list) catch e {
+  final_stop: FinalStop = if options.optional_stop { :optional } else { :required }
+  exercises = read_list(options.list, final_stop) catch e {
     return finish(bad_input, match e {
       io.Error(error) => "{error}"
       NotUtf8(_) => "the list isn't UTF-8"

@@ -236,6 +236,77 @@ test "a mark turns a suggestion down, for its own exercise alone" with scenarios
   })
 }
 
+fn quiz_with_optional_stop(list: Str) -> Text {
+  run = run_command("--optional-stop", input: list)
+  expect run.exit_code == 0
+  run.stdout
+}
+
+test "with --optional-stop, an answer is also accepted without its stop" with scenarios {
+  with_tool(() => {
+    write_file("list.txt", "? Ich sehe den Hund.\nI see the dog.\nI see the hound.\n")
+    expect run_command("--optional-stop list.txt") == CommandResult {
+      stdout: "? Ich sehe den Hund.\nI see the [dog|hound][.|]\n",
+      stderr: summary("1 of 1 exercise"),
+    }
+
+    expect quiz_with_optional_stop("? I like cats.\n猫が好きです。\n\n? Very well.\nTrès bien .\n")
+      == "? I like cats.\n猫が好きです[。|]\n\n? Very well.\nTrès bien[ .|]\n"
+    expect quiz_with_optional_stop("? Um 17 Uhr.\nat 5 p.m.\n") == "? Um 17 Uhr.\nat 5 p.m[.|]\n"
+  })
+}
+
+test "--optional-stop leaves other endings alone, and adds no stop" with scenarios {
+  with_tool(() => {
+    list =
+      "? Are you coming?\n¿Vienes?\n\n? Hello!\n¡Hola!\n\n? Well...\nBueno...\n\n? A full stop\n.\n"
+    expect quiz_with_optional_stop(list) == list
+    expect quiz_with_optional_stop(
+      "? Dr. Lee ist hier.\nDr. Lee is here.\nDr. Lee is here\n\n? Danke.\nThank you\n"
+    ) == "? Dr. Lee ist hier.\nDr. Lee is here[.|]\n\n? Danke.\nThank you\n"
+  })
+}
+
+test "--optional-stop changes nothing if both forms are listed, in any order" with scenarios {
+  with_tool(() => {
+    list = "? p\nI see a dog.\nI see a cat\nHello.\nI see a cat.\nHello\nI see a dog\n"
+    limits = each("", "--max-width 12", "--max-width 12 --max-lines 6", "--max-width 12 --advise")
+    expect run_command("--optional-stop {limits}", input: list) == run_command(limits, input: list)
+  })
+}
+
+test "with --optional-stop, a report has just the lines that were typed" with scenarios {
+  with_tool(() => {
+    list = "? Guten Morgen.\nGood morning.\nHello there.\n\n? Ja.\nYes.\n"
+    expect run_command("--optional-stop --max-lines 1 --max-width 20", input: list)
+      == CommandResult {
+        exit_code: 1,
+        stdout: "? Ja.\nYes[.|]\n",
+        stderr: "fold-answers: not written: found no way to fit the answers in 1 line of 20 "
+          + "characters\n? Guten Morgen.\nGood morning.\nHello there.\n\n"
+          + summary_after_reports("1 of 2 exercises"),
+      }
+  })
+}
+
+test "with --optional-stop, a list that marks an answer's other form is refused" with scenarios {
+  with_tool(() => {
+    expect run_command("--optional-stop {each("", "--advise")}", input: "? Ja.\nYes.\n! Yes\n")
+      == refusal("line 3: this sentence is both accepted without its full stop and marked wrong")
+  })
+}
+
+test "with --optional-stop, the limits that are advised leave room for it" with scenarios {
+  with_tool(() => {
+    run = run_command(
+      "--optional-stop --advise --max-lines 1 --max-width 4",
+      input: "? Ja.\nYes.\n",
+    )
+    expect run.stdout
+      == "line 1: Ja.\nfits with --max-lines 2\nfits with --max-width 7\nfound nothing to add\n"
+  })
+}
+
 test "bad input writes nothing" with scenarios {
   with_tool(() => {
     write_file("latin1", concat(["? a\n", [0xe9]]))
@@ -287,18 +358,39 @@ table Word | text: Str {
   japanese | "犬だ"
 }
 
-type Answer = List<Word> where 1 <= it.size <= 3
+table Ending  | text: Str | may_be_left_off: Bool {
+  bare        | ""        | false
+  stop        | "."       | true
+  spaced_stop | "\u{a0}." | true
+  wide_stop   | "。"      | true
+  question    | "?"       | false
+  ellipsis    | "..."     | false
+}
+
+type Words = List<Word> where 1 <= it.size <= 3
+data Answer { words: Words, ending: Ending }
 type Answers = List<Answer> where 1 <= it.size <= 6
 data Drawn { prompt: Word, answers: Answers, has_mark: Bool }
 type Course = List<Drawn> where it.size <= 4
 type FewLines = Int where 1 <= it <= 3
 type FewCharacters = Int where 8 <= it <= 30
 
+fn Answer.phrase(self) -> Text { @words.map(word => word.text).join(" ") }
+
 fn Drawn.exercise(self) -> Exercise {
   Exercise {
     prompt: @prompt.text,
-    answers: @answers.map(answer => answer.map(word => word.text).join(" ")),
+    answers: @answers.map(answer => answer.phrase() + answer.ending.text),
   }
+}
+
+fn Drawn.accepted(self, is_stop_optional: Bool) -> Exercise {
+  var exercise = @exercise()
+  for answer in @answers {
+    if is_stop_optional and answer.ending.may_be_left_off { exercise.answers.push(answer.phrase()) }
+  }
+
+  exercise
 }
 
 fn typed(exercise: Exercise) -> Text { "? {exercise.prompt}\n{exercise.answers.join("\n")}\n" }
@@ -308,11 +400,16 @@ test "each exercise comes out in order, exact and within the limits, or is given
   course: Course,
   max_lines: FewLines,
   max_width: FewCharacters,
+  is_stop_optional: Bool,
 ) with scenarios {
   with_tool(() => {
     list =
       course.map(drawn => (if drawn.has_mark { "\u{feff}" } else { "" }) + typed(drawn.exercise()))
-    run = run_command("--max-lines {max_lines} --max-width {max_width}", input: list.join(""))
+    option = if is_stop_optional { "--optional-stop" } else { "" }
+    run = run_command(
+      "--max-lines {max_lines} --max-width {max_width} {option}",
+      input: list.join(""),
+    )
     expect not run.stderr.contains("because of a bug")
 
     var reports = run.stderr[..], written = List<Exercise>()
@@ -322,7 +419,7 @@ test "each exercise comes out in order, exact and within the limits, or is given
         expect reason.starts_with("fold-answers: not written: ")
         reports = later
       } else {
-        written.push(second_reader.normalized(drawn.exercise()))
+        written.push(second_reader.normalized(drawn.accepted(is_stop_optional)))
       }
     }
 
