@@ -153,7 +153,7 @@ fn fewest_additions(listed: Listed, limits: Limits) -> List<Text>? {
   exercise = listed.accepted()
   if exercise.answers.any(answer => notation.width(answer) > limits.max_width) { return none }
 
-  phrasebook = Phrasebook(exercise.answers, listed.wrong)
+  phrasebook = Phrasebook(exercise.answers, listed.wrong, listed.final_stop)
   proposals = cover.find_additions(Set.of(exercise.answers), limits, phrasebook, max_additions)
   for proposal in reverse proposals {
     // The order of the answers steers the writer, so they're tried in the order that's printed.

@@ -1,6 +1,10 @@
+import ./full_stop { FinalStop }
 import ./old_quiz { OldQuiz }
 
-fn exercise_of(lines: Str) -> Listed { answer_list.parse("? p\n{lines}")[0] }
+fn exercise_of(lines: Str, final_stop: FinalStop = :required) -> Listed {
+  answer_list.parse("? p\n{lines}", final_stop)[0]
+}
+
 fn room(max_lines: Limit, max_width: Limit) -> Limits { Limits { max_lines, max_width } }
 
 test "an exercise that fits gets no advice" {
@@ -91,6 +95,46 @@ test "combinations are found even if no sentence at all is one change away from 
   ]
 }
 
+test "a sentence with an optional stop is suggested once, and counts once toward the ten" {
+  line = "[a|b|c|d|e|f|g|h|i|j|k|l] and then [yes|no]."
+  limits = room(1, line.size + "[|]".size)
+  ten = exercise_without(line, List.filled_by(10, row => 2 * row))
+  expect fewest_additions(Listed { ..ten, final_stop: :optional }, limits)
+    == "abcdefghij".chars.map(letter => "{letter} and then yes.")
+
+  eleven = exercise_without(line, List.filled_by(11, row => 2 * row))
+  expect fewest_additions(Listed { ..eleven, final_stop: :optional }, limits) is none
+}
+
+fn tired(ending: Str) -> Text {
+  "Estoy cansado{ending}\nEstoy cansada{ending}\nYo estoy cansado{ending}\n"
+}
+
+test "a suggestion ends as the answers do, even if both forms were typed" {
+  ending = each(".", "。", " .", "!", "...", "")
+  expect fewest_additions(exercise_of(tired(ending), :optional), room(1, 40))
+    == ["Yo estoy cansada{ending}"]
+  expect fewest_additions(exercise_of(tired("") + tired("."), :optional), room(1, 40))
+    == ["Yo estoy cansada."]
+}
+
+test "a sentence that was typed only without its stop may be suggested with it" {
+  expect fewest_additions(exercise_of(tired(".") + "Yo estoy cansada", :optional), room(1, 40))
+    == ["Yo estoy cansada."]
+}
+
+test "answers without a stop get a suggestion without one, beside answers that have one" {
+  expect fewest_additions(
+    exercise_of(tired("") + "Tengo mucho sueño ahora mismo.", :optional),
+    room(2, 40),
+  ) == ["Yo estoy cansada"]
+}
+
+test "a mark turns a suggestion down, with or without its stop" {
+  listed = exercise_of("{tired(".")}! Yo estoy cansada{each(".", "")}", :optional)
+  expect fewest_additions(listed, each(room(1, 40), room(2, 34))) is none
+}
+
 // Without spaces of their own, these run together into new words, marks and prompts.
 table Fragment | text: Str {
   word         | "dog"
@@ -114,11 +158,15 @@ test "each printed remedy works, whatever the sentences are made of" (
   head: Pair,
   tail: Pair,
   is_marked: Bool,
+  final_stop: FinalStop,
+  has_stops: Bool,
 ) {
   set_time_limit(120s)
-  sentences = head.texts().flat_map(start => tail.texts().map(end => "{start} a long way {end}"))
+  stop = if has_stops { "." } else { "" }
+  sentences =
+    head.texts().flat_map(start => tail.texts().map(end => "{start} a long way {end}{stop}"))
   list = "? p\n{sentences[..3].join("\n")}\n" + if is_marked { "! {sentences[3]}\n" } else { "" }
-  [listed] = answer_list.parse(list) catch _ { return } else return
+  [listed] = answer_list.parse(list, final_stop) catch _ { return } else return
   width =
     listed.exercise.answers.map(answer => notation.width(answer)).max() else panic("no answers")
   limits = room(1, width + 12)
@@ -127,10 +175,11 @@ test "each printed remedy works, whatever the sentences are made of" (
   lines = write(listed, advice).lines()
   more_lines = lines[1].trim_prefix("fits with --max-lines ").to_int() else panic("no lines")
   more_width = lines[2].trim_prefix("fits with --max-width ").to_int() else panic("no width")
-  expect is_written(listed.exercise, room(more_lines, limits.max_width))
-  expect is_written(listed.exercise, room(1, more_width))
+  expect is_written(listed.accepted(), room(more_lines, limits.max_width))
+  expect is_written(listed.accepted(), room(1, more_width))
   if lines[3..] == ["found nothing to add"] { return }
 
-  [extended] = answer_list.parse(list + lines[4..].join("\n")) else panic("it added a prompt")
-  expect extended.wrong == listed.wrong and is_written(extended.exercise, limits)
+  [extended] =
+    answer_list.parse(list + lines[4..].join("\n"), final_stop) else panic("it added a prompt")
+  expect extended.wrong == listed.wrong and is_written(extended.accepted(), limits)
 }

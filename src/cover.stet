@@ -20,7 +20,7 @@ type Search {
   grower: Grower,
   max_lines: Int,
   weights: List<Int>,
-  max_unlisted: Int = 0,
+  max_suggestions: Int = 0,
   rng: Rng = random.new(0),  // The seed is fixed so that a list always gives the same quiz.
 }
 
@@ -36,8 +36,8 @@ pub fn find(listed: Set<Text>, limits: Limits, effort: Effort = Effort {}) -> Li
   lines.sorted_by(line => line.accepts[..]).map(line => line.text)
 }
 
-// Looks for up to `max_count` unlisted sentences with which the answers fit. It returns each list
-// of them that it found, from the longest to the shortest. Each answer must fit on a line by
+// Looks for up to `max_count` sentences to suggest, with which the answers fit. It returns each
+// list of them that it found, from the longest to the shortest. Each answer must fit on a line by
 // itself.
 pub fn find_additions(
   listed: Set<Text>,
@@ -50,15 +50,17 @@ pub fn find_additions(
     grower: Grower(listed, limits.max_width, phrasebook),
     max_lines: limits.max_lines,
     weights: List.filled(listed.size, 1),
-    max_unlisted: max_count,
+    max_suggestions: max_count,
   }
 
   var found = List<List<Text>>()
-  while search.max_unlisted > 0 {
+  while search.max_suggestions > 0 {
     lines = search.fit(effort) else break
-    additions = unlisted(search.shorten(lines, effort))
-    search.max_unlisted = additions.size - 1
-    if not additions.is_empty() { found.push(additions.into_list()) }
+    shortest = search.shorten(lines, effort)
+    additions =
+      search.suggestions(shortest) else panic("the search keeps only lines that have some")
+    search.max_suggestions = additions.size - 1
+    if not additions.is_empty() { found.push(additions) }
   }
 
   found
@@ -70,6 +72,13 @@ fn unlisted(lines: [Line]) -> Set<Text> {
   sentences
 }
 
+// What the teacher would have to add for `lines` to be right, or none if we can't suggest that.
+fn Search.suggestions(self, lines: [Line]) -> List<Text>? {
+  phrasebook = @grower.phrasebook else return []
+  suggestions = try phrasebook.suggestions(unlisted(lines).into_list(), @grower.listed)
+  if suggestions.size <= @max_suggestions { suggestions } else { none }
+}
+
 fn Search.fit(edit self, effort: Effort) -> List<Line>? {
   var lines = List<Line>()
   for _ in 0..effort.attempts_to_fit {
@@ -77,7 +86,7 @@ fn Search.fit(edit self, effort: Effort) -> List<Line>? {
     if @missing_weight(attempt) <= @missing_weight(lines) { lines = attempt }
 
     missing = @missing(lines)
-    if missing.is_empty() { return lines }
+    if missing.is_empty() and @suggestions(lines) is not none { return lines }
     if @grower.work > effort.work_to_fit { break }
     for answer in missing { @weights[answer] += 1 }
   }
@@ -88,23 +97,27 @@ fn Search.fit(edit self, effort: Effort) -> List<Line>? {
 fn Search.shorten(edit self, take lines: List<Line>, effort: Effort) -> List<Line> {
   for edit weight in @weights { weight = 1 }
   work_limit = @grower.work + effort.work_to_shorten
+  var best_bulk = @bulk(lines) else panic("the lines fit")
   var best = lines, fruitless = 0
   while fruitless < effort.attempts_to_shorten and @grower.work <= work_limit {
     fruitless += 1
     attempt = @regrow(best)
     if not @missing(attempt).is_empty() { continue }
-    (attempt_bulk, best_bulk) = (bulk(attempt), bulk(best))
+    attempt_bulk = @bulk(attempt) else continue
     if attempt_bulk < best_bulk { fruitless = 0 }
-    if attempt_bulk <= best_bulk { best = attempt }
+    if attempt_bulk <= best_bulk {
+      best = attempt
+      best_bulk = attempt_bulk
+    }
   }
 
   best
 }
 
-// What we minimize: the unlisted sentences, then the characters, with line breaks, and then the
+// What we minimize: the suggestions, then the characters, with line breaks, and then the
 // number of lines.
-fn bulk(lines: [Line]) -> (Int, Int, Int) {
-  (unlisted(lines).size, lines.sum(line => line.text.char_count() + 1), lines.size)
+fn Search.bulk(self, lines: [Line]) -> (Int, Int, Int)? {
+  ((try @suggestions(lines)).size, lines.sum(line => line.text.char_count() + 1), lines.size)
 }
 
 // Drops up to three lines, and grows others until nothing is missing or no line is left.
@@ -132,9 +145,10 @@ fn Search.regrow(edit self, lines: [Line]) -> List<Line> {
 
 // A line tends to use all the leeway that it gets, so it gets a random part of what `lines` leave.
 fn Search.leeway(edit self, lines: [Line]) -> Leeway {
-  if @max_unlisted == 0 { return Leeway {} }
+  phrasebook = @grower.phrasebook else return Leeway {}
+  max_unlisted = @max_suggestions * phrasebook.forms_per_suggestion()
   granted = unlisted(lines)
-  Leeway { spare: @rng.between(0, @max_unlisted - granted.size), granted }
+  Leeway { spare: @rng.between(0, max_unlisted - granted.size), granted }
 }
 
 // The positions of the answers that no line accepts.

@@ -33,6 +33,12 @@ spec fn forms(answer: Text, typed: [Text]) -> [Text] {
   }
 }
 
+// Leaves out each sentence that is just another one without its stop.
+pub fn full_forms(sentences: [Text]) -> List<Text> {
+  bare = Set.of(sentences.filter_map(sentence => without_stop(sentence).map(form => "{form}")))
+  sentences.filter(sentence => not bare.has(sentence))
+}
+
 // Drops the final stop and the spaces before it. Returns none if the sentence doesn't end in a
 // stop, ends in several, or is only a stop.
 pub fn without_stop(sentence: Str) -> Str? {

@@ -19,10 +19,10 @@ pub data Goal {
 }
 
 pub type Grower {
-  listed: Set<Text>,
+  pub readonly listed: Set<Text>,
   sentences: List<Sentence>,
   max_width: Int,
-  phrasebook: Phrasebook?,     // which unlisted sentences a leeway may be spent on
+  pub readonly phrasebook: Phrasebook?,  // which unlisted sentences a leeway may be spent on
   pub readonly work: Int = 0,  // a count of steps, which unlike time is the same on every machine
 }
 

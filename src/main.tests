@@ -307,6 +307,27 @@ test "with --optional-stop, the limits that are advised leave room for it" with 
   })
 }
 
+test "with --optional-stop, a missing sentence is suggested once, with its stop" with scenarios {
+  with_tool(() => {
+    options = "--optional-stop --max-lines 1 --max-width 40"
+    expect run_command("{options} --advise", input: tired) == CommandResult {
+      exit_code: 1,
+      stdout: """
+        line 1: I am tired.
+        fits with --max-lines 2
+        fits with --max-width 50
+        fits if you add:
+        Yo estoy cansada.
+
+        """,
+      stderr: "fold-answers: 0 of 1 exercise fit\n",
+    }
+
+    expect run_command(options, input: "{tired}Yo estoy cansada.\n").stdout
+      == "? I am tired.\n[Estoy|Yo estoy] [cansado|cansada][.|]\n"
+  })
+}
+
 test "bad input writes nothing" with scenarios {
   with_tool(() => {
     write_file("latin1", concat(["? a\n", [0xe9]]))

@@ -18,3 +18,17 @@ test "a sentence that is marked wrong is refused" {
 test "a sentence that wouldn't read as itself once it's pasted is refused" {
   expect not allows(each("", " a dog", "a dog ", "? a dog", "! a dog"))
 }
+
+test "with an optional stop, a mark covers both forms" {
+  phrasebook =
+    Phrasebook(["a car.", "a car", "the owl.", "the owl"], [each("a owl.", "a owl")], :optional)
+  expect not phrasebook.allows(each("a owl.", "a owl")) and phrasebook.allows("the car.")
+}
+
+test "a sentence isn't suggested for just one of its forms" {
+  answers: List<Text> = ["a car.", "a car", "the owl.", "the owl", "the owl!"]
+  phrasebook = Phrasebook(answers, [], :optional)
+  listed = Set.of(answers)
+  expect phrasebook.suggestions(["the car", "a car!", "the car."], listed) == ["a car!", "the car."]
+  expect phrasebook.suggestions([each("the car", "the car.")], listed) is none
+}
