@@ -2,6 +2,7 @@
 """Drops one to three answers from exercises that fit, and follows every remedy that's advised.
 
 An argument sets how many exercises to try. README.md has the counts that this prints for 400.
+With --optional-stop after it, every run has that option, and the answers end in several ways.
 """
 
 import os
@@ -18,6 +19,7 @@ sys.path.insert(0, str(Path(__file__).resolve().parent.parent / "legacy"))
 import quiz_format
 
 WORDS = "I we you see saw can the a dog cat big old red house go went to my very now été".split()
+OPTIONS = sys.argv[2:]
 BLOCK = re.compile(
     r"line 1: p\nfits with --max-lines (\d+)\nfits with --max-width (\d+)\n"
     r"(?:found nothing to add\n|fits if you add:\n((?:.+\n){1,10}))"
@@ -27,7 +29,7 @@ BLOCK = re.compile(
 def run(lines, max_lines, max_width, *options):
     limits = ["--max-lines", str(max_lines), "--max-width", str(max_width)]
     listed = "".join(f"{line}\n" for line in ["? p", *lines])
-    command = [os.environ["PROGRAM"], *limits, *options]
+    command = [os.environ["PROGRAM"], *limits, *OPTIONS, *options]
     result = subprocess.run(command, input=listed, encoding="utf-8", capture_output=True, timeout=300)
     assert result.returncode in (0, 1), result.stderr
     return result
@@ -51,11 +53,20 @@ def drawn_lines(rng):
     return ["".join(map(group, pools)) + "." for _ in range(rng.randint(1, 4))]
 
 
+def with_ending(line, rng):
+    """Returns a line as the teacher would type its answers, and as the quiz would have it."""
+    if not OPTIONS:
+        return line, line
+    stem = "So" + re.sub(r"(\w+) ", r" \1", line.removesuffix("."))
+    typed, written = rng.choice([(".", "[.|]")] * 7 + [("[.|!]", "[.|!|]"), ("?", "?"), ("", "")])
+    return stem + typed, stem + written
+
+
 def drawn_case(rng):
     """Returns an exercise that is reported, the answers that it lost, and limits that it had met."""
     while True:
-        lines = drawn_lines(rng)
-        limits = len(lines), max(map(len, lines))
+        lines, written = zip(*(with_ending(line, rng) for line in drawn_lines(rng)))
+        limits = len(lines), max(map(len, written))
         answers = sorted({sentence for line in lines for sentence in quiz_format.expand(line)})
         if not 4 <= len(answers) <= 100:
             continue
@@ -85,6 +96,9 @@ def followed_advice(lines, max_lines, max_width):
     for sentence in added:
         assert sentence not in lines and f"! {sentence}" not in lines, context
         assert set(re.findall(r"\w+", sentence)) <= words, context
+        if OPTIONS and not sentence.endswith("."):
+            assert not {f"{sentence}.", f"! {sentence}."} & {*lines, *added}, context
+            assert not all(line.endswith(".") for line in lines), context
         others = [other for other in added if other != sentence]
         assert not is_written(lines + others, max_lines, max_width), context
     return added

@@ -1,0 +1,53 @@
+#!/usr/bin/env python3
+"""Runs the built program with --optional-stop, on every kind of ending and on large lists."""
+
+import os
+import subprocess
+import sys
+from pathlib import Path
+
+sys.dont_write_bytecode = True
+HERE = Path(__file__).resolve().parent
+sys.path.insert(0, str(HERE.parent / "legacy"))
+import quiz_format
+from characters import ALL, SPACES, is_line_break
+
+
+def run(exercises, *options):
+    listed = "".join(f"{line}\n" for answers in exercises for line in ["? p", *answers])
+    command = [os.environ["PROGRAM"], "--optional-stop", *options]
+    result = subprocess.run(command, input=listed.encode(), capture_output=True, timeout=300)
+    return result.returncode, result.stdout.decode(), result.stderr.decode()
+
+
+def accepted(exercises):
+    code, quiz, errors = run(exercises)
+    assert code == 0, ascii(errors[:1000])
+    return [set(exercise.answers) for exercise in quiz_format.read(quiz)]
+
+
+# Of the characters up to the wide forms, only the two stops may be left off, and only spaces go
+# with them.
+characters = [c for c in ALL[:0xF800] if not is_line_break(c) and c != "\ufeff"]
+signs = [c for c in characters if not c.isalnum() and not "\ue000" <= c <= "\uf8ff"]
+endings = [c for c in signs if c not in SPACES]
+for c, found in zip(endings, accepted([f"a{c}"] for c in endings), strict=True):
+    assert found == ({f"a{c}", "a"} if c in ".。" else {f"a{c}"}), ascii(found)
+for c, found in zip(signs, accepted([f"a{c}."] for c in signs), strict=True):
+    others = [] if c in ".。" else ["a"] if c in SPACES else [f"a{c}"]
+    assert found == {f"a{c}.", *others}, ascii(found)
+
+# One line that stands for 32,768 sentences, of which half were typed.
+line = " ".join(["[a|b|c|d]"] * 7)
+assert run([quiz_format.expand(f"{line}.")])[:2] == (0, f"? p\n{line}[.|]\n")
+
+# The last of 200,000 lines is the one that's named.
+answers = [f"answer {number}." for number in range(100_000)]
+marks = [f"! wrong {number}" for number in range(99_999)] + ["! answer 0"]
+code, quiz, errors = run([answers + marks])
+assert (code, quiz) == (2, "") and "line 200001: " in errors, errors[:1000]
+
+# Each remedy is followed on a few drawn exercises.
+command = [sys.executable, HERE / "dropped_answers.py", "4", "--optional-stop"]
+outcomes = subprocess.run(command, stdout=subprocess.PIPE, text=True, check=True).stdout
+assert outcomes == "{'found': 4}\n", outcomes
