@@ -2,6 +2,7 @@
 // predicts what it will do: each remedy is tried out, just as the teacher's next run would try it.
 import ./answer_list { Listed }
 import ./cover
+import ./full_stop
 import ./notation
 import ./old_quiz { Exercise }
 import ./phrasebook { Phrasebook }
@@ -57,6 +58,11 @@ pub fn find(listed: Listed, limits: Limits) -> Advice? {
     }
   }
 
+  // Nor does one let in a marked sentence by its optional stop.
+  claim if result?.additions is some(additions) {
+    every sentence in additions { not is_marked_without_stop(sentence, listed) }
+  }
+
   accepted = listed.accepted()
   if is_written(accepted, limits) { return none }
 
@@ -71,6 +77,12 @@ pub fn find(listed: Listed, limits: Limits) -> Advice? {
 spec fn is_extended(tried: Exercise, listed: Listed, additions: [Text]) -> Bool {
   tried.prompt == listed.exercise.prompt
     and tried.answers == listed.final_stop.counted(listed.exercise.answers + additions)
+}
+
+spec fn is_marked_without_stop(sentence: Text, listed: Listed) -> Bool {
+  listed.final_stop is :optional
+    and full_stop.without_stop(sentence) is some(bare)
+    and listed.wrong.has("{bare}")
 }
 
 fn is_written(exercise: Exercise, limits: Limits) -> Bool {
@@ -168,6 +180,14 @@ fn fewest_additions(listed: Listed, limits: Limits) -> List<Text>? {
 
 // The search keeps to these rules too, but it isn't proved.
 fn may_suggest(additions: [Text], listed: Listed) -> Bool {
+  claim if result {
+    1 <= additions.size <= 10 and every sentence in additions {
+      not listed.wrong.has(sentence)
+        and not is_marked_without_stop(sentence, listed)
+        and not listed.accepted().answers.has(sentence)
+    }
+  }
+
   answers = listed.accepted().answers
   1 <= additions.size <= max_additions
     and listed.final_stop.accepted(additions).all(sentence => not listed.wrong.has(sentence))
@@ -178,6 +198,11 @@ fn may_suggest(additions: [Text], listed: Listed) -> Bool {
 
 // Dropping one sentence can make another needless, so after each drop they're all tried again.
 fn without_needless(take additions: List<Text>, listed: Listed, limits: Limits) -> List<Text> {
+  claim result.size <= (old additions).size
+    and every sentence in result { (old additions).has(sentence) }
+  claim if (old additions).size >= 1 { result.size >= 1 }
+  claim if (old additions).is_sorted() { result.is_sorted() }
+
   var index = 0
   while index < additions.size and additions.size > 1 {
     invariant every needed in 0..index {
