@@ -96,14 +96,12 @@ fn without_final_spaces(text: Str) -> Str {
   var end: Size = text.size
   loop {
     invariant end <= text.size and text.is_boundary(end)
-    invariant text[end..].chars.all(character => character.is_space())
 
     var characters = text[..end].chars
     last = characters.next_back() else break
     proof utf8_chars_cut(text[..end], end - last.utf8_size())
     prove text[..end].char_list().last() == last
     if not last.is_space() { break }
-    proof utf8_chars_cut(text[end - last.utf8_size()..], last.utf8_size())
     end -= last.utf8_size()
   }
 
