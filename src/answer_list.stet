@@ -38,6 +38,9 @@ pub data Listed {
 
 // The exercise with every sentence that the quiz is to accept.
 pub fn Listed.accepted(self) -> Exercise {
+  claim result.prompt == @exercise.prompt
+  claim result.answers == @final_stop.counted(@exercise.answers)
+
   Exercise { prompt: @exercise.prompt, answers: @final_stop.accepted(@exercise.answers) }
 }
 

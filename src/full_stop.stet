@@ -41,7 +41,7 @@ pub fn FinalStop.accepted(self, answers: [Text]) -> List<Text> {
   sentences
 }
 
-// The same for claims, whose lists may be of any size.
+// What `accepted` has to return. Claims use this, since their lists may be of any size.
 pub spec fn FinalStop.counted(self, answers: [Text]) -> [Text] {
   if self is :required { answers } else { answers.flat_map(answer => forms(answer, answers)) }
 }
@@ -68,7 +68,7 @@ pub fn without_stop(sentence: Str) -> Str? {
     sentence.strip_prefix(bare) is some(dropped) and is_spaced_stop(dropped)
   }
 
-  // What's left isn't empty, and doesn't end in another stop.
+  // What's left isn't empty, and doesn't end in a space or another stop.
   claim if result is some(bare) {
     bare != "" and not ends_in_space(bare) and not bare.ends_with(".") and not bare.ends_with("。")
   }
