@@ -52,6 +52,23 @@ seconds. A million answers in one exercise took 25 seconds and 400 MB. With limi
 usual ones, the time can grow with the square of an exercise's answers: 16,000 unrelated ones took
 16 seconds with `--max-lines 1000000`.
 
+## Letting students leave off the full stop
+With `--optional-stop`, each answer that ends in `.` or `。` counts as listed twice: as you typed it,
+and then without the stop. So `I see the dog.` and `I see the hound.` give:
+
+    I see the [dog|hound][.|]
+
+- Spaces before the stop go with it, so `Très bien .` also gives `Très bien`.
+- **The stop of a final abbreviation is optional like any other,** so `at 5 p.m.` also gives `at 5 p.m`.
+- An answer stays as it is if it ends in anything else, or in two stops or more, as `Bueno...` and
+  `Bueno. . .` do, or if it's only a stop.
+- No stop is ever added. Prompts, and stops inside a sentence, are untouched.
+- If you listed both forms, nothing changes. A report has just the lines that you typed.
+- A list is refused if an answer without its stop is marked wrong, as with `I see.` and `! I see`.
+
+`[.|]` takes three more characters than `.`, so an exercise that only just fitted may be reported.
+A million answers took 37 seconds and 1.2 GB with this option.
+
 ## Making an exercise fit
 With `--advise`, it prints no quiz and no reports, but advice for each exercise that would be
 reported. Say that this is list.txt:
@@ -78,10 +95,13 @@ addition, or says `found nothing to add`. A line that only looks like such a mar
 then a tab, a no-break space or an invisible character, or the wide `！` and a space. Any other line
 that starts with `!` is an answer, as `!Gâi tsēs` is.
 
+With `--optional-stop` as well, the advice is for a run with that option. A missing sentence is
+suggested once, with its stop, and a mark turns it down whether or not the mark has the stop.
+
 The search may miss an addition. We drew 400 exercises of up to a hundred answers that fitted, and were
 reported once one to three answers were dropped. **It found nothing to add for 1 of the 400,** and
 never suggested more sentences than were dropped. `PROGRAM=tmp/main test/dropped_answers.py 400`
-repeats that in about ten minutes.
+repeats that in about ten minutes. With `200 --optional-stop` in place of `400`, it missed none.
 
 Advice runs the search many times. For a hundred answers it took 3 to 26 seconds, and about a minute
 when each was hundreds of words long or repeated one character dozens of times. A thousand unrelated
@@ -90,15 +110,20 @@ answers took 41 seconds.
 ## What's proved and what's tested
 **Checked on every run, by a check that's proved exact and can't be skipped.** An exercise is printed
 only if it's within the limits, and the old reader expands it to the same prompt and the same
-sentences as the list: none added, and none lost. The proof takes the old reader's word.
+sentences as the list: none added, and none lost. The proof takes the old reader's word. With
+`--optional-stop`, the list's sentences are those that its answers count as, here and below.
 
 Advice is checked on every run too, and it's proved that these checks can't be skipped.
 - Each remedy was tried, and the exercise was written and passed the check above. It was also tried,
   and wasn't written, at one less than each limit, and without each suggested sentence in turn.
-- There are one to ten suggestions, in order, and none is marked wrong or already listed.
+- There are one to ten suggestions, in order, and none is marked wrong or already listed. With
+  `--optional-stop`, none is marked wrong without its stop either.
 
 **Proved,** for runs that aren't cut short by a crash or a signal.
 - The check uses the limits that the options give, and the list that was read.
+- Without `--optional-stop`, the answers count as just themselves. With it, none is lost, and all that's
+  added is an answer less one final stop and the spaces before it. What's left is never empty, and
+  never ends in a space or another stop. If each such form was typed too, nothing is added or moved.
 - The input is read once, with no limit on its size. It's refused only if it can't be read, isn't
   UTF-8 or is malformed.
 - Once the list's lines are trimmed, each answer and each mark goes to the nearest prompt above it
@@ -107,7 +132,7 @@ Advice is checked on every run too, and it's proved that these checks can't be s
   sentence both listed and marked. Then nothing is printed on standard output, and the exit code is 2.
   So a quiz never accepts a sentence that's marked wrong for its exercise.
 - Without `--advise`, every exercise that was read is either in the quiz or reported. The bytes of a
-  report are the reason, and then the exercise's prompt, its answers and its marks, unchanged.
+  report are the reason, and then the exercise's prompt, its answers and its marks, as typed.
 - With `--advise`, standard output has the advice and no quiz, so a suggestion can't reach one. An
   exercise gets a block exactly if it would be reported. The block has its prompt, that prompt's line
   number, and the remedies that were tried.
@@ -121,15 +146,17 @@ Advice is checked on every run too, and it's proved that these checks can't be s
   blocks in the list's order.
 - That a later run does what the trial did, and reads a pasted suggestion as that same answer. Tests
   follow each printed remedy on drawn exercises.
+- That every answer whose stop should be optional is recognized.
+- That a suggestion comes once, with its stop, and isn't a marked sentence less its stop.
 - Which line a refusal names.
 - The Python reader. It's compared with an independent reader on every text of up to four symbols,
   and on drawn lines, both sound and damaged. Both readers follow the format that we defined.
 - That a whole quiz reads as its exercises do one by one, and has them in the list's order. Whole
   runs on drawn lists are judged by the independent reader.
 - Which characters are trimmed from a line, and which count as invisible, as line breaks or as other
-  question marks. The proofs take those from the code. One script tries each character of those kinds
-  in Python's Unicode tables, and another sends every character that a line can hold into a quiz and
-  into a report.
+  question marks, and which lines only look like marks. The proofs take those from the code. One script
+  tries each character of those kinds in Python's Unicode tables, and another sends every character
+  that a line can hold into a quiz and into a report.
 - That brackets keep words whole, and the order of lines and choices.
 - Turning the command line into options, and their defaults.
 
@@ -137,6 +164,7 @@ Advice is checked on every run too, and it's proved that these checks can't be s
 | In src/ | Job |
 |-|-|
 | main, answer_list | The command, and reading and writing the teacher's list |
+| full_stop | What an answer counts as when its final stop is optional |
 | old_quiz, review | Calling the Python module, and comparing its expansions with the list |
 | writer, cover | Choosing a few lines that accept every answer, for a quiz or with a few sentences added |
 | advice, phrasebook | Trying out remedies, and which sentences may be suggested |
