@@ -33,7 +33,7 @@
   an answer. An empty prompt and an exercise with no answers are refused too.
 - A line that would be a prompt, a mark or blank but for an invisible character at its start, such as
   a direction mark or a control character, is refused. Anywhere else, such a character is part of
-  the text.
+  the text, except as the next rule says.
 - A line that starts with `!` and then an invisible character or any space but the plain one is
   refused. So is one that starts with the wide `！` and then any space. An invisible character in
   front of either makes no difference.
