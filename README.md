@@ -108,34 +108,38 @@ when each was hundreds of words long or repeated one character dozens of times. 
 answers took 41 seconds.
 
 ## What's proved and what's tested
-**Checked on every run, by a check that's proved exact and can't be skipped.** An exercise is printed
-only if it's within the limits, and the old reader expands it to the same prompt and the same
-sentences as the list: none added, and none lost. The proof takes the old reader's word. With
-`--optional-stop`, the list's sentences are those that its answers count as, here and below.
+All of this is for runs that aren't cut short by a crash or a signal. Two sentences are the same only
+if they match character for character. **An invisible character, or an accent that's encoded another
+way, makes a different sentence,** so a mark that only looks like a sentence doesn't turn it down.
 
-Advice is checked on every run too, and it's proved that these checks can't be skipped.
-- Each remedy was tried, and the exercise was written and passed the check above. It was also tried,
-  and wasn't written, at one less than each limit, and without each suggested sentence in turn.
-- There are one to ten suggestions, in order, and none is marked wrong or already listed. With
-  `--optional-stop`, none is marked wrong without its stop either.
+**Checked on every run.** It's proved that these checks are exact and can't be skipped.
+- An exercise is printed only if it's within the limits, and the old reader expands it to your prompt
+  and your sentences: none added, and none lost. The proof takes the old reader's word. With
+  `--optional-stop`, your sentences include the forms without a stop, here and below.
+- A remedy is printed only if the exercise was tried with it, and passed that check.
+- The exercise was also tried, and wasn't written, at one less than each advised limit, and without
+  each suggested sentence in turn.
+- An addition has one to ten sentences, in order, and none is already listed or marked wrong. With
+  `--optional-stop`, leaving off a suggestion's stop doesn't give a marked sentence either.
 
-**Proved,** for runs that aren't cut short by a crash or a signal.
+**Proved.**
 - The check uses the limits that the options give, and the list that was read.
-- Without `--optional-stop`, the answers count as just themselves. With it, none is lost, and all that's
-  added is an answer less one final stop and the spaces before it. What's left is never empty, and
-  never ends in a space or another stop. If each such form was typed too, nothing is added or moved.
+- Without `--optional-stop`, no sentence is added to your answers.
+- With it, no answer is lost, and all that's added is an answer without one final stop and the spaces
+  before it. An added form is never empty, and never ends in a space or another stop. If you typed
+  both forms of every answer, nothing changes.
 - The input is read once, with no limit on its size. It's refused only if it can't be read, isn't
   UTF-8 or is malformed.
-- Once the list's lines are trimmed, each answer and each mark goes to the nearest prompt above it
-  and to no other. No prompt, answer or mark is lost, added or changed, and each kind keeps its order.
-- A list is refused exactly when its lines break the format, or an exercise has only marks, or has a
+- Once the list is split into trimmed lines, each answer and each mark goes to the nearest prompt above
+  it and to no other. No prompt, answer or mark is lost, added or changed, and each kind keeps its order.
+- A list is malformed exactly when its lines break the format, or an exercise has only marks, or has a
   sentence both listed and marked. Then nothing is printed on standard output, and the exit code is 2.
   So a quiz never accepts a sentence that's marked wrong for its exercise.
-- Without `--advise`, every exercise that was read is either in the quiz or reported. The bytes of a
-  report are the reason, and then the exercise's prompt, its answers and its marks, as typed.
+- Without `--advise`, every exercise that was read is either in the quiz or reported. A report has a
+  reason, and then the exercise's prompt, its answers and its marks, as typed.
 - With `--advise`, standard output has the advice and no quiz, so a suggestion can't reach one. An
-  exercise gets a block exactly if it would be reported. The block has its prompt, that prompt's line
-  number, and the remedies that were tried.
+  exercise gets advice exactly if it was tried and couldn't be written. The advice has its prompt, that
+  prompt's line number, and the remedies that worked.
 - Once the list is read, the exit code is 3 if writing the quiz, a report or the advice failed.
   Otherwise it's 1 if an exercise was reported or got advice, and 0 if none did.
 
@@ -147,16 +151,18 @@ Advice is checked on every run too, and it's proved that these checks can't be s
 - That a later run does what the trial did, and reads a pasted suggestion as that same answer. Tests
   follow each printed remedy on drawn exercises.
 - That every answer whose stop should be optional is recognized.
-- That a suggestion comes once, with its stop, and isn't a marked sentence less its stop.
+- That a suggestion comes once, with its stop. **If any answer ends without a stop, a suggestion may
+  lack one too,** as REVIEWS.md shows, and the quiz then accepts it only without.
+- That `! I see.` also turns down the suggestion `I see`, with `--optional-stop`.
 - Which line a refusal names.
 - The Python reader. It's compared with an independent reader on every text of up to four symbols,
   and on drawn lines, both sound and damaged. Both readers follow the format that we defined.
 - That a whole quiz reads as its exercises do one by one, and has them in the list's order. Whole
   runs on drawn lists are judged by the independent reader.
-- Which characters are trimmed from a line, and which count as invisible, as line breaks or as other
-  question marks, and which lines only look like marks. The proofs take those from the code. One script
-  tries each character of those kinds in Python's Unicode tables, and another sends every character
-  that a line can hold into a quiz and into a report.
+- Splitting the list into lines and trimming them, which lines only look like marks, and which
+  characters count as invisible, as line breaks or as other question marks. One script tries each
+  character of those kinds in Python's Unicode tables, and another sends every character that a line
+  can hold into a quiz and into a report.
 - That brackets keep words whole, and the order of lines and choices.
 - Turning the command line into options, and their defaults.
 
