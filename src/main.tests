@@ -142,6 +142,16 @@ test "a line that only looks like a mark is refused" with scenarios {
   })
 }
 
+test "a prompt or a mark that a spreadsheet has quoted is refused" with scenarios {
+  with_tool(() => {
+    problem = "this looks like a prompt or a ! line, but is in quotation marks"
+    expect run_command("", input: "? Thank you.\nDanke.\n\"? No, thanks.\"\nLieber nicht.\n")
+      == refusal("line 3: {problem}")
+    expect run_command("", input: "? Nein, danke.\nNo thanks.\nNo thank you.\n\"! No, thank.\"\n")
+      == refusal("line 4: {problem}")
+  })
+}
+
 test "there's no advice if everything fits, or if the list is refused" with scenarios {
   with_tool(() => {
     expect run_command("--advise", input: "{tired}\n{cars}")
