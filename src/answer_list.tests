@@ -169,6 +169,47 @@ test "a line that only looks like a mark is refused" {
   ) fails InvalidList { line_number: 3, problem: :lookalike_mark }
 }
 
+table Hidden | text: Str {
+  nothing    | ""
+  direction  | "\u{200f}"
+  several    | "\u{200b}\u{1a}\u{2060}"
+}
+
+table Cell     | text: Str         | is_answer: Bool {
+  prompt       | "? No, thanks."   | false
+  tight_prompt | "?No, thanks."    | false
+  mark         | "! No, thank."    | false
+  wide_mark    | "!\u{3000}No, no" | false
+  unseen_mark  | "! \u{200f}"      | false
+  sentence     | "Nein, danke."    | true
+  question     | "¿Sí, o no?"      | true
+  click        | "!Gâi tsēs, Ana"  | true
+  bang         | "!"               | true
+  bangs        | "!! Nein, nie"    | true
+  spaced       | " ? Oui, non "    | true
+  speech       | "\"?\", he wrote" | true
+}
+
+data QuotedLine { cell: Cell, before: Hidden, after: Hidden, is_closed: Bool }
+
+fn QuotedLine.typed(self) -> Text {
+  line = "{@before.text}\"{@after.text}{@cell.text}{if @is_closed { "\"" } else { "" }}"
+  unicode.trim(line)
+}
+
+test "quoted lines are answers, quotes and all, unless one was meant as a prompt or a mark" (
+  lines: List<QuotedLine>,
+) {
+  answers: List<Text> = ["Danke."] + lines.map(line => line.typed())
+  list = "? Thank you.\n{answers.join("\n")}"
+  if lines.find_where(line => not line.cell.is_answer) is some(index) {
+    refused_at = parse(list).size catch InvalidList(invalid) { invalid.line_number }
+    expect refused_at == index + 3
+  } else {
+    expect contents(parse(list)) == [(Exercise { prompt: "Thank you.", answers }, [])]
+  }
+}
+
 test "a sentence that is both listed and marked is refused at the later line" {
   body = each("!   a\nb\na\n! a", "a\nb\n! a \na", "a\n! b\nb\n! a", "! a\n! a\na")
   expect parse("? p\na\n? q\n{body}") fails InvalidList {

@@ -35,6 +35,15 @@ for gap in [*filter(is_invisible, ALL), *SPACES]:
 for space in SPACES:
     expect_refused(f"? Ja\nYes\n！{space}No\n", line_number=3)
 
+# Nor when a spreadsheet has put either one in quotation marks.
+for hidden in ["", *filter(is_invisible, ALL)]:
+    if hidden not in [*SPACES, "\n", "\r"]:
+        for quote in f'{hidden}"', f'"{hidden}':
+            expect_refused(f'? Ja\nYes\n{quote}? Nein, nie"\nNo\n', line_number=3)
+            expect_refused(f'? Ja\nYes\n{quote}! No, never"\n', line_number=3)
+for space in SPACES:
+    expect_refused(f'? Ja\nYes\n"!{space}No, never"\n', line_number=3)
+
 # Lines that an editor may show apart mustn't become one sentence, or one prompt.
 for mark in filter(is_line_break, ALL):
     if mark != "\n":
