@@ -1,11 +1,9 @@
 # Notes
 
 ## Open questions
-- **With `--optional-stop`, what if I list `I see.` and mark `! I see` wrong?** We refuse the list,
-  since `I see` then counts as listed, and rule 7 forbids accepting it. Should the mark keep that one
-  answer's stop required instead?
-- **Does `Bueno. . .` end in two stops or more?** We say yes, since spaces go with a stop, so it stays
-  as it is. So does `at 5 p.m. .`
+- **Is `" ? No, thanks."`, with a space after its quotation mark, a quoted prompt?** We say no, since a
+  space isn't an invisible character, and any other quoted line is an answer. The same goes for `"!`
+  with a direction mark before its space. Should these be refused too?
 
 ## Rules that must always hold
 1. A student is never marked right for a sentence that I didn't list.
@@ -19,7 +17,7 @@
 9. With `--optional-stop`, the final full stop is all that a student may leave out. An answer without
    its stop then counts as listed, in all of these rules.
 10. Without that option, a list that isn't refused gives the same quiz and advice as before there was
-    one. Rule 6 comes first, so a sentence that would now be refused is no longer suggested.
+    one. The other rules come first, so a sentence that would now be refused isn't suggested.
 
 ## Other rules
 - A list is UTF-8. CR LF, and the spaces and byte-order marks around any line, are ignored, so lists

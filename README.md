@@ -26,6 +26,10 @@ In a list, each exercise is a prompt after a `?`, and then its sentences. This i
 **Don't forget a prompt's `?`.** Right below an answer, a prompt without it reads as one more answer,
 and so do the sentences under it. Leave a blank line between exercises, and that mistake is refused.
 
+**Take off the quotation marks that a spreadsheet puts around a line with a comma.** A list is refused
+if a line starts with `"?`, or with `"!` and any space, even with invisible characters beside the `"`.
+Any other quoted line is an answer, quotes and all.
+
 `tmp/main example.txt` prints the quiz. With no file, it reads standard input.
 
     ? Ich sehe den Hund.

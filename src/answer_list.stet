@@ -17,6 +17,7 @@ pub table Problem     | message: Str {
   stray_mark          | "this ! line isn't in an exercise; put it among the exercise's answers"
   disguised_mark      | "this looks like a ! line, but starts with an invisible character"
   lookalike_mark      | "this looks like a ! line, but doesn't start with the plain ! and a plain space"
+  quoted              | "this looks like a prompt or a ! line, but is in quotation marks"
   only_marks          | "the exercise has no answers, only sentences that are marked wrong"
   listed_and_wrong    | "this sentence is both listed as an answer and marked wrong"
   optional_and_wrong  | "this sentence is both accepted without its full stop and marked wrong"
@@ -139,7 +140,7 @@ spec fn is_in_place(lines: [Str], index: Int) -> Bool {
   if line.has('\r') or line.contains("\u{feff}") { return false }
   if line.chars.any(is_other_break) or starts_with_other_mark(line) { return false }
   if visible_part(line).starts_with("! ") and not line.starts_with("! ") { return false }
-  if is_lookalike_mark(line) { return false }
+  if is_lookalike_mark(line) or is_quoted_prompt_or_mark(line) { return false }
   if line.starts_with("?") {
     return line != "?" and index + 1 < lines.size and is_sentence(lines[index + 1])
   }
@@ -261,6 +262,7 @@ fn problem_at(lines: [Str], index: Size) -> Problem? {
   if line.chars.any(is_other_break) { return :other_break }
   if line.contains("\u{feff}") { return :byte_order_mark }
   if starts_with_other_mark(line) { return :other_question_mark }
+  if is_quoted_prompt_or_mark(line) { return :quoted }
   if line == "?" { return :empty_prompt }
   if is_prompt(line) and not (lines.get(index + 1) is some(next) and is_answer_or_mark(next)) {
     return :no_answers
@@ -300,6 +302,14 @@ fn is_lookalike_mark(line: Str) -> Bool {
   }
 
   start.strip_prefix("！")?.chars.first() is some(next) and next.is_space()
+}
+
+// A spreadsheet puts quotation marks around each line that has a comma.
+fn is_quoted_prompt_or_mark(line: Str) -> Bool {
+  (_, start) = unicode.split_prefix_where(line, is_invisible)
+  quoted = start.strip_prefix("\"") else return false
+  (_, cell) = unicode.split_prefix_where(quoted, next => is_invisible(next) and not next.is_space())
+  is_prompt(cell) or (cell.strip_prefix("!")?.chars.first() is some(next) and next.is_space())
 }
 
 fn visible_part(line: Str) -> Str { unicode.trim_where(line, is_invisible) }
