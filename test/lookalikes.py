@@ -4,12 +4,20 @@
 import os
 import subprocess
 import sys
+from concurrent.futures import ThreadPoolExecutor
 
 sys.dont_write_bytecode = True
 from characters import ALL, SPACES, is_invisible, is_line_break, is_question_mark
 
+pool = ThreadPoolExecutor(os.cpu_count())
+checks = []
+
 
 def expect_refused(listed, line_number):
+    checks.append(pool.submit(check_refused, listed, line_number))
+
+
+def check_refused(listed, line_number):
     command = [os.environ["PROGRAM"]]
     result = subprocess.run(command, input=listed.encode(), capture_output=True, timeout=300)
     assert (result.returncode, result.stdout) == (2, b""), ascii((listed, result.stdout.decode()))
@@ -49,3 +57,6 @@ for mark in filter(is_line_break, ALL):
     if mark != "\n":
         expect_refused(f"? Ja\nYes{mark}? Nein\nNo\n", line_number=2)
         expect_refused(f"? Ja{mark}Yes\nYeah\n", line_number=1)
+
+for check in checks:
+    check.result()
