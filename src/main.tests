@@ -246,6 +246,25 @@ test "a mark turns a suggestion down, for its own exercise alone" with scenarios
   })
 }
 
+test "a mark refuses an answer whose accent is encoded another way" with scenarios {
+  with_tool(() => {
+    expect run_command("", input: "? It is fine.\nEst\u{e1} bien.\n! Esta\u{301} bien.\n")
+      == refusal("line 3: this sentence is both listed as an answer and marked wrong")
+  })
+}
+
+test "a mark that ends in a direction mark turns a suggestion down" with scenarios {
+  with_tool(() => {
+    expect advice_for("{tired}! Yo estoy cansada.\u{200f}\n", max_width: 40) == """
+      line 1: I am tired.
+      fits with --max-lines 2
+      fits with --max-width 47
+      found nothing to add
+
+      """
+  })
+}
+
 fn quiz_with_optional_stop(list: Str) -> Text {
   run = run_command("--optional-stop", input: list)
   expect run.exit_code == 0
