@@ -3,6 +3,7 @@
 import ./answer_list { Listed }
 import ./cover
 import ./full_stop
+import ./marks
 import ./notation
 import ./old_quiz { Exercise }
 import ./phrasebook { Phrasebook }
@@ -54,7 +55,7 @@ pub fn find(listed: Listed, limits: Limits) -> Advice? {
 
   claim if result?.additions is some(additions) {
     1 <= additions.size <= 10 and additions.is_sorted() and every sentence in additions {
-      not listed.wrong.has(sentence) and not exercise.answers.has(sentence)
+      not marks.is_marked(sentence, listed.wrong) and not exercise.answers.has(sentence)
     }
   }
 
@@ -82,7 +83,7 @@ spec fn is_extended(tried: Exercise, listed: Listed, additions: [Text]) -> Bool 
 spec fn is_marked_without_stop(sentence: Text, listed: Listed) -> Bool {
   listed.final_stop is :optional
     and full_stop.without_stop(sentence) is some(bare)
-    and listed.wrong.has("{bare}")
+    and marks.is_marked(bare, listed.wrong)
 }
 
 fn is_written(exercise: Exercise, limits: Limits) -> Bool {
@@ -182,7 +183,7 @@ fn fewest_additions(listed: Listed, limits: Limits) -> List<Text>? {
 fn may_suggest(additions: [Text], listed: Listed) -> Bool {
   claim if result {
     1 <= additions.size <= 10 and every sentence in additions {
-      not listed.wrong.has(sentence)
+      not marks.is_marked(sentence, listed.wrong)
         and not is_marked_without_stop(sentence, listed)
         and not listed.accepted().answers.has(sentence)
     }

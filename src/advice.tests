@@ -135,6 +135,25 @@ test "a mark turns a suggestion down, with or without its stop" {
   expect fewest_additions(listed, each(room(1, 40), room(2, 34))) is none
 }
 
+test "a mark turns a suggestion down, whatever the accents and direction marks of either" {
+  (accent, other_accent) = each(("\u{e1}", "a\u{301}"), ("a\u{301}", "\u{e1}"))
+  (ending, other_ending, final_stop): (Str, Str, FinalStop) = each(
+    (".", ". \u{200f}", :required),
+    (".\u{200f}", ".", :required),
+    (".", ".\u{200f}", :optional),
+    (".", "\u{200f}", :optional),
+    (" \u{200f}.", "", :optional),
+    (".\u{200f}", "", :optional),
+    ("", ".\u{200f}", :optional),
+  )
+
+  answers = tired(" ac{accent}{ending}")
+  limits = room(1, 50)
+  expect fewest_additions(exercise_of(answers, final_stop), limits) is not none
+  marked = "{answers}! \u{202b}Yo estoy cansada ac{other_accent}{other_ending}"
+  expect fewest_additions(exercise_of(marked, final_stop), limits) is none
+}
+
 // Without spaces of their own, these run together into new words, marks and prompts.
 table Fragment | text: Str {
   word         | "dog"

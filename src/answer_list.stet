@@ -3,6 +3,7 @@
 // sentence that's wrong. Brackets mean nothing here.
 import unicode
 import ./full_stop { FinalStop }
+import ./marks
 import ./old_quiz { Exercise }
 
 pub table Problem     | message: Str {
@@ -126,7 +127,7 @@ spec fn exercise_entries(listed: Listed, are_marks: Bool) -> [Entry] {
 // It has answers, and nothing that they count as is marked wrong.
 pub spec fn is_consistent(listed: Listed) -> Bool {
   not listed.exercise.answers.is_empty()
-    and every answer in listed.accepted().answers { not listed.wrong.has(answer) }
+    and every answer in listed.accepted().answers { not marks.is_marked(answer, listed.wrong) }
 }
 
 spec fn is_sentence(line: Str) -> Bool { line != "" and not line.starts_with("?") }

@@ -241,3 +241,52 @@ test "a mark that differs from an answer by a stop is no contradiction otherwise
   expect parse("? p\na.\n! a")[0].accepted().answers == ["a."]
   expect parse("? p\na\n! a.", :optional)[0].accepted().answers == ["a"]
 }
+
+// Each row is a different thing to a mark, in three encodings that are all the same to it.
+table Letter | encodings: [Str; 3] {
+  plain      | ["e", "e", "e"]
+  capital    | ["E", "E", "E"]
+  wide       | ["ｅ", "ｅ", "ｅ"]
+  acute      | ["\u{e9}", "e\u{301}", "e\u{200e}\u{301}"]
+  stacked    | ["\u{1ec7}", "e\u{323}\u{302}", "e\u{302}\u{200f}\u{323}"]
+  spaced     | ["e e", "e\u{200f} e", "e \u{61c}e"]
+  far_apart  | ["e  e", "e \u{200f} e", "e  \u{202c}e"]
+  unjoined   | ["e\u{200c}", "e\u{2066}\u{200c}", "e\u{200c}\u{2069}"]
+  zero_width | ["e\u{200b}", "e\u{202b}\u{200b}", "e\u{200b}\u{202e}"]
+}
+
+table Margin | text: Str {
+  bare       | ""
+  direction  | "\u{200f}"
+  spaced     | "\u{202a} \u{2067}\u{a0}\u{202d}"
+}
+
+type Encoding = Int where 0 <= it <= 2
+type Letters = List<Letter> where 1 <= it.size <= 2
+data Spelling { before: Margin, encodings: [Encoding; 2], after: Margin }
+
+fn Spelling.typed(self, letters: Letters, stop: Str = "") -> Text {
+  var text = "{@before.text}"
+  for index, letter in letters { text.add(letter.encodings[@encodings[index]]) }
+  "{text}{@after.text}{stop}"
+}
+
+test "a mark contradicts an answer exactly if it has the same letters, however they're spelled" (
+  letters: Letters,
+  other_letters: Letters?,
+  answer_spelling: Spelling,
+  mark_spelling: Spelling,
+) {
+  (final_stop, stop) = each((FinalStop.required, ""), (FinalStop.optional, "."))
+  marked = other_letters else letters
+  answer = answer_spelling.typed(letters, stop)
+  mark = mark_spelling.typed(marked)
+  list = "? p\n{each("{answer}\n! {mark}", "! {mark}\n{answer}")}"
+  if marked == letters {
+    problem: Problem = if stop == "" { :listed_and_wrong } else { :optional_and_wrong }
+    expect parse(list, final_stop) fails InvalidList { line_number: 3, problem }
+  } else {
+    expect contents(parse(list, final_stop))
+      == [(Exercise { prompt: "p", answers: [answer] }, [mark])]
+  }
+}
