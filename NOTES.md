@@ -12,7 +12,8 @@
 4. If my answers don't fit, I'm told, and get all of them back. No exercise vanishes or is cut down.
 5. Nothing is written until the old reader has expanded it and it matches my list.
 6. Advice is true: if I follow any one remedy and run again, that exercise is written.
-7. A sentence that I marked wrong is never suggested or accepted.
+7. A sentence that I marked wrong is never suggested or accepted, whatever its direction marks or the
+   encoding of its accents.
 8. A suggestion never reaches a quiz until I list it myself.
 9. With `--optional-stop`, the final full stop is all that a student may leave out. An answer without
    its stop then counts as listed, in all of these rules.
@@ -23,8 +24,8 @@
 - A list is UTF-8. CR LF, and the spaces and byte-order marks around any line, are ignored, so lists
   can be joined end to end. A byte-order mark inside a line is refused, and so is any other kind of
   line break there: a carriage return, a page break, or a word processor's soft one.
-- Otherwise sentences are compared exactly: case, punctuation, inner spaces and the way an accent is
-  encoded all count. A repeated sentence counts once.
+- Otherwise answers are compared with each other exactly: case, punctuation, inner spaces and the way
+  an accent is encoded all count. A repeated sentence counts once.
 - Any line that starts with `?` is a prompt, so an answer can't start with one. A line that starts
   with another question mark, such as `？` or `؟`, is refused. An answer may start with `¿`.
 - A blank line ends an exercise, so that a prompt that lacks its `?` is refused and doesn't become
@@ -35,8 +36,10 @@
 - A line that starts with `!` and then an invisible character or any space but the plain one is
   refused. So is one that starts with the wide `！` and then any space. An invisible character in
   front of either makes no difference.
-- A mark's sentence is trimmed and compared as answers are, and is wrong for that exercise alone. A
-  `!` with nothing after it is an answer.
+- A mark's sentence is trimmed as answers are, and is wrong for that exercise alone. A `!` with
+  nothing after it is an answer.
+- To a mark, any two encodings that Unicode calls canonically equivalent are the same. Besides accents,
+  that covers a Korean syllable and its separate letters, and a few twins, such as the ohm sign and `Ω`.
 - A mark outside any exercise is refused, and so is an exercise that has only marks. So is one that
   has a sentence both listed and marked, at the first line that contradicts an earlier one.
 - With `--optional-stop`, an answer that ends in one `.` or `。` counts as listed again right below

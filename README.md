@@ -99,6 +99,10 @@ addition, or says `found nothing to add`. A line that only looks like such a mar
 then a tab, a no-break space or an invisible character, or the wide `！` and a space. Any other line
 that starts with `!` is an answer, as `!Gâi tsēs` is.
 
+When a mark is compared with an answer or a suggestion, it makes no difference how accents are encoded.
+Nor do direction marks, or the spaces that they leave at either end. All else counts, such as case, a
+missing accent or a zero-width non-joiner.
+
 With `--optional-stop` as well, the advice is for a run with that option. A missing sentence is
 suggested once, with its stop, and a mark turns it down whether or not the mark has the stop.
 
@@ -112,9 +116,10 @@ when each was hundreds of words long or repeated one character dozens of times. 
 answers took 41 seconds.
 
 ## What's proved and what's tested
-All of this is for runs that aren't cut short by a crash or a signal. Two sentences are the same only
-if they match character for character. **An invisible character, or an accent that's encoded another
-way, makes a different sentence,** so a mark that only looks like a sentence doesn't turn it down.
+All of this is for runs that aren't cut short by a crash or a signal. Two answers are the same only
+if they match character for character. A sentence counts as marked wrong if it matches a mark apart from
+direction marks and the encoding of accents. **Any other invisible character makes a different sentence,**
+which the mark doesn't turn down.
 
 **Checked on every run.** It's proved that these checks are exact and can't be skipped.
 - An exercise is printed only if it's within the limits, and the old reader expands it to your prompt
@@ -157,6 +162,8 @@ way, makes a different sentence,** so a mark that only looks like a sentence doe
 - That every answer whose stop should be optional is recognized.
 - That a suggestion comes once, with its stop. **If any answer ends without a stop, a suggestion may
   lack one too,** as REVIEWS.md shows, and the quiz then accepts it only without.
+- That the comparison with a mark ignores direction marks and the encoding of accents, and nothing else.
+  The proofs take that comparison as it is.
 - That `! I see.` also turns down the suggestion `I see`, with `--optional-stop`.
 - Which line a refusal names.
 - The Python reader. It's compared with an independent reader on every text of up to four symbols,
@@ -175,6 +182,7 @@ way, makes a different sentence,** so a mark that only looks like a sentence doe
 |-|-|
 | main, answer_list | The command, and reading and writing the teacher's list |
 | full_stop | What an answer counts as when its final stop is optional |
+| marks | When a mark names a sentence |
 | old_quiz, review | Calling the Python module, and comparing its expansions with the list |
 | writer, cover | Choosing a few lines that accept every answer, for a quiz or with a few sentences added |
 | advice, phrasebook | Trying out remedies, and which sentences may be suggested |

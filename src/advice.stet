@@ -190,8 +190,9 @@ fn may_suggest(additions: [Text], listed: Listed) -> Bool {
   }
 
   answers = listed.accepted().answers
+  wrong = marks.keys(listed.wrong)
   1 <= additions.size <= max_additions
-    and listed.final_stop.accepted(additions).all(sentence => not listed.wrong.has(sentence))
+    and listed.final_stop.accepted(additions).all(sentence => not wrong.has(marks.key(sentence)))
     and additions.all(
       sentence => not answers.has(sentence) and answer_list.reads_as_answer(sentence)
     )

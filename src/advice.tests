@@ -148,10 +148,12 @@ test "a mark turns a suggestion down, whatever the accents and direction marks o
   )
 
   answers = tired(" ac{accent}{ending}")
-  limits = room(1, 50)
-  expect fewest_additions(exercise_of(answers, final_stop), limits) is not none
+  missing = "Yo estoy cansada ac{accent}{ending}"
+  limits = room(1, 48)
+  expect fewest_additions(exercise_of(answers, final_stop), limits) == [missing]
+
   marked = "{answers}! \u{202b}Yo estoy cansada ac{other_accent}{other_ending}"
-  expect fewest_additions(exercise_of(marked, final_stop), limits) is none
+  expect not (fewest_additions(exercise_of(marked, final_stop), limits) else []).has(missing)
 }
 
 // Without spaces of their own, these run together into new words, marks and prompts.

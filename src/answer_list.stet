@@ -220,8 +220,8 @@ fn check_marks(listed: Listed, lines: [Str]) {
   }
 
   if listed.wrong.is_empty() { return }
-  wrong = Set.of(listed.wrong)
-  if listed.accepted().answers.any(answer => wrong.has(answer)) {
+  wrong = marks.keys(listed.wrong)
+  if listed.accepted().answers.any(answer => wrong.has(marks.key(answer))) {
     fail first_contradiction(listed, lines)
   }
 }
@@ -238,8 +238,9 @@ fn first_contradiction(listed: Listed, lines: [Str]) -> InvalidList {
     }
 
     for sentence in sentences {
-      if is_wrong.get_or_insert(sentence, is_mark(line)) == is_mark(line) { continue }
-      is_typed = listed.exercise.answers.has(sentence)
+      key = marks.key(sentence)
+      if is_wrong.get_or_insert(key, is_mark(line)) == is_mark(line) { continue }
+      is_typed = marks.keys(listed.exercise.answers).has(key)
       return InvalidList {
         line_number: index + 1,
         problem: if is_typed { :listed_and_wrong } else { :optional_and_wrong },

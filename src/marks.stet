@@ -12,6 +12,8 @@ pub fn key(sentence: Str) -> Text {
   unicode.nfd(unicode.trim(undirected))
 }
 
+pub fn keys(sentences: [Text]) -> Set<Text> { Set.of(sentences.map(sentence => key(sentence))) }
+
 // Unicode's bidirectional controls.
 fn is_direction_mark(character: Char) -> Bool {
   character is '\u{61c}' | '\u{200e}' | '\u{200f}' | '\u{202a}'..='\u{202e}'

@@ -2,11 +2,12 @@
 import unicode
 import ./answer_list
 import ./full_stop { FinalStop }
+import ./marks
 import ./variation { Sentence }
 
 pub type Phrasebook {
   pieces: Set<Text>,
-  wrong: Set<Text>,
+  wrong: Set<Text>,  // the keys of the marks, with and without an optional stop
   final_stop: FinalStop,
   endings: Set<Text>?,  // how the answers end, or none if no answer has an optional stop
 }
@@ -20,7 +21,7 @@ pub fn Phrasebook.new(
     final_stop is :optional and answers.any(answer => full_stop.without_stop(answer) is not none)
   Phrasebook {
     pieces: Set.of(answers.flat_map(answer => Sentence(answer).pieces().map(piece => piece.text))),
-    wrong: Set.of(final_stop.accepted(wrong)),
+    wrong: Set.of(final_stop.accepted(wrong.map(mark => marks.key(mark)))),
     final_stop,
     endings: if has_optional_stop {
       Set.of(full_stop.full_forms(answers).map(answer => ending(answer)))
@@ -33,7 +34,7 @@ pub fn Phrasebook.new(
 // Phrases that are whole words in their own sentences can still run together into a new word, or
 // leave a space or a question mark at the start.
 pub fn Phrasebook.allows(self, sentence: Str) -> Bool {
-  not @final_stop.accepted([sentence]).any(form => @wrong.has(form))
+  not @final_stop.accepted([marks.key(sentence)]).any(form => @wrong.has(form))
     and Sentence(sentence).pieces().all(piece => @pieces.has(piece.text))
     and answer_list.reads_as_answer(sentence)
 }

@@ -25,6 +25,12 @@ def is_invisible(character):
     )
 
 
+def is_direction_mark(character):
+    explicit = "LRE RLE LRO RLO PDF LRI RLI FSI PDI".split()
+    names = "LEFT-TO-RIGHT MARK", "RIGHT-TO-LEFT MARK", "ARABIC LETTER MARK"
+    return unicodedata.bidirectional(character) in explicit or unicodedata.name(character, "") in names
+
+
 def is_line_break(character):
     return len(f"a{character}b".splitlines()) == 2
 

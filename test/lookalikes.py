@@ -7,7 +7,7 @@ import sys
 from concurrent.futures import ThreadPoolExecutor
 
 sys.dont_write_bytecode = True
-from characters import ALL, SPACES, is_invisible, is_line_break, is_question_mark
+from characters import ALL, SPACES, is_direction_mark, is_invisible, is_line_break, is_question_mark
 
 pool = ThreadPoolExecutor(os.cpu_count())
 checks = []
@@ -57,6 +57,14 @@ for mark in filter(is_line_break, ALL):
     if mark != "\n":
         expect_refused(f"? Ja\nYes{mark}? Nein\nNo\n", line_number=2)
         expect_refused(f"? Ja{mark}Yes\nYeah\n", line_number=1)
+
+# A mark sees past each direction mark, and past no other invisible character.
+for hidden in filter(is_direction_mark, ALL):
+    expect_refused(f"? Ja\nYes\n! Y{hidden}es\n", line_number=3)
+others = [c for c in filter(is_invisible, ALL) if not is_direction_mark(c) and not is_line_break(c)]
+listed = "? Ja\nYes\n" + "".join(f"! Y{hidden}es\n" for hidden in others if hidden != "\ufeff")
+result = subprocess.run([os.environ["PROGRAM"]], input=listed.encode(), capture_output=True)
+assert (result.returncode, result.stdout) == (0, b"? Ja\nYes\n"), result.stderr
 
 for check in checks:
     check.result()
