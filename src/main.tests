@@ -357,6 +357,29 @@ test "with --optional-stop, a missing sentence is suggested once, with its stop"
   })
 }
 
+fn suggested_with_optional_stop(answers: Str, max_width: Int) -> Text {
+  options = "--optional-stop --advise --max-lines 1 --max-width {max_width}"
+  run = run_command(options, input: "? p\n{answers}")
+  expect run.exit_code == 1
+  run.stdout.lines()[3..].join("\n")
+}
+
+test "with --optional-stop, one answer without a stop doesn't cost a suggestion its own"
+    with scenarios {
+  with_tool(() => {
+    expect suggested_with_optional_stop("I see the dog.\nI see the hound\nWe see the dog.\n", 31)
+      == "fits if you add:\nI see the hound.\nWe see the hound."
+  })
+}
+
+test "with --optional-stop, advice makes up no ending" with scenarios {
+  with_tool(() => {
+    expect suggested_with_optional_stop("Yo estoy tan cansado hoy!\nYo estoy cansado hoy.\n", 45)
+      == "fits if you add:\nYo estoy cansado hoy!\nYo estoy tan cansado hoy."
+    expect suggested_with_optional_stop("Très bien.\nTrès bon...\n", 22) == "found nothing to add"
+  })
+}
+
 test "bad input writes nothing" with scenarios {
   with_tool(() => {
     write_file("latin1", concat(["? a\n", [0xe9]]))
