@@ -183,6 +183,7 @@ which the mark doesn't turn down.
 | main, answer_list | The command, and reading and writing the teacher's list |
 | full_stop | What an answer counts as when its final stop is optional |
 | marks | When a mark names a sentence |
+| characters | Which characters are invisible |
 | old_quiz, review | Calling the Python module, and comparing its expansions with the list |
 | writer, cover | Choosing a few lines that accept every answer, for a quiz or with a few sentences added |
 | advice, phrasebook | Trying out remedies, and which sentences may be suggested |

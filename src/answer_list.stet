@@ -2,6 +2,7 @@
 // its accepted sentences, one on each line. Among them, a mark such as `! I has a car.` names a
 // sentence that's wrong. Brackets mean nothing here.
 import unicode
+import ./characters { is_blank, is_invisible }
 import ./full_stop { FinalStop }
 import ./marks
 import ./old_quiz { Exercise }
@@ -298,30 +299,21 @@ fn starts_with_other_mark(line: Str) -> Bool {
 
 // As an answer, such a line would make the quiz accept what the teacher meant to turn down.
 fn is_lookalike_mark(line: Str) -> Bool {
-  (_, start) = unicode.split_prefix_where(line, is_invisible)
-  if start.strip_prefix("!")?.chars.first() is some(next) {
-    return next != ' ' and is_invisible(next)
-  }
+  (_, start) = unicode.split_prefix_where(line, is_blank)
+  if start.strip_prefix("!")?.chars.first() is some(next) { return next != ' ' and is_blank(next) }
 
   start.strip_prefix("！")?.chars.first() is some(next) and next.is_space()
 }
 
 // A spreadsheet puts quotation marks around each line that has a comma.
 fn is_quoted_prompt_or_mark(line: Str) -> Bool {
-  (_, start) = unicode.split_prefix_where(line, is_invisible)
+  (_, start) = unicode.split_prefix_where(line, is_blank)
   quoted = start.strip_prefix("\"") else return false
-  (_, cell) = unicode.split_prefix_where(quoted, next => is_invisible(next) and not next.is_space())
+  (_, cell) = unicode.split_prefix_where(quoted, is_invisible)
   is_prompt(cell) or (cell.strip_prefix("!")?.chars.first() is some(next) and next.is_space())
 }
 
-fn visible_part(line: Str) -> Str { unicode.trim_where(line, is_invisible) }
-
-fn is_invisible(character: Char) -> Bool {
-  character.is_space()
-    or unicode.is_default_ignorable(character)
-    or unicode.category(character) is :control | :format
-    or character == '\u{2800}'  // the blank of Braille
-}
+fn visible_part(line: Str) -> Str { unicode.trim_where(line, is_blank) }
 
 // An exercise as the teacher would list it, with a blank line to end it.
 pub spec fn listing(listed: Listed) -> [u8] {
