@@ -8,6 +8,7 @@ import ./notation
 import ./old_quiz { Exercise }
 import ./phrasebook { Phrasebook }
 import ./review { Limit, Limits }
+import ./variation
 import ./writer
 
 const max_additions = 10
@@ -64,6 +65,11 @@ pub fn find(listed: Listed, limits: Limits) -> Advice? {
     every sentence in additions { not is_marked_without_stop(sentence, listed) }
   }
 
+  // Where an answer has an optional stop, each one ends as an answer that was typed does.
+  claim if result?.additions is some(additions) {
+    every sentence in additions { ends_as_required(sentence, listed) }
+  }
+
   accepted = listed.accepted()
   if is_written(accepted, limits) { return none }
 
@@ -84,6 +90,15 @@ spec fn is_marked_without_stop(sentence: Text, listed: Listed) -> Bool {
   listed.final_stop is :optional
     and full_stop.without_stop(sentence) is some(bare)
     and marks.is_marked(bare, listed.wrong)
+}
+
+spec fn ends_as_required(sentence: Text, listed: Listed) -> Bool {
+  typed = listed.exercise.answers
+  if listed.final_stop is :required { return true }
+  if every answer in typed { full_stop.without_stop(answer) is none } { return true }
+
+  variation.ending(sentence) != ""
+    and any answer in typed { variation.ending(answer) == variation.ending(sentence) }
 }
 
 fn is_written(exercise: Exercise, limits: Limits) -> Bool {

@@ -204,3 +204,38 @@ test "each printed remedy works, whatever the sentences are made of" (
     answer_list.parse(list + lines[4..].join("\n"), final_stop) else panic("it added a prompt")
   expect extended.wrong == listed.wrong and is_written(extended.accepted(), limits)
 }
+
+table Ending  | text: Str {
+  bare        | ""
+  stop        | "."
+  spaced_stop | " ."
+  wide_stop   | "。"
+  bang        | "!"
+  surprise    | "?!"
+  ellipsis    | "..."
+  quote       | "\"."
+}
+
+fn signs_after_last_letter(sentence: Str) -> Text {
+  last = sentence.bytes.find_last_where(byte => byte.is_letter()) else panic("it has a word")
+  sentence[last + 1..].replace(" ", "")
+}
+
+type Slack = Int where 0 <= it <= 8
+
+test "with an optional stop, a suggestion has the whole ending of an answer" (
+  endings: [Ending; 3],
+  slack: Slack,
+) {
+  set_time_limit(120s)
+  phrases = ["I see the big old dog", "I see the big old hound", "We see the big old dog"]
+  answers = List.filled_by(3, index => "{phrases[index]}{endings[index].text}")
+  if answers.all(answer => full_stop.without_stop(answer) is none) { return }
+
+  listed = exercise_of(answers.join("\n"), :optional)
+  limits = room(1, "[I|We] see the big old [dog|hound][.|]".size + slack)
+  for suggestion in fewest_additions(listed, limits) else [] {
+    signs = signs_after_last_letter(suggestion)
+    expect signs != "" and answers.any(answer => signs_after_last_letter(answer) == signs)
+  }
+}

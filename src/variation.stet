@@ -1,6 +1,7 @@
 // Finds where two sentences differ, in whole words.
 import random { Rng }
 import unicode
+import ./characters { is_blank }
 
 // In a long run of one word, a change is only tried near the run's ends. Trying it everywhere makes
 // the search a hundred times slower there.
@@ -46,6 +47,22 @@ pub fn Sentence.pieces(self) -> List<Piece> {
   }
 
   pieces
+}
+
+// The signs after the last word, without spaces or invisible characters. An apostrophe or a hyphen
+// that touches the word is part of it, as in `un po'`.
+pub fn ending(sentence: Str) -> Text {
+  var signs = ""
+  for piece in Sentence(sentence).pieces() {
+    visible = piece.text.chars.filter(character => not is_blank(character))
+    if visible.all(character => unicode.is_punctuation_or_symbol(character)) {
+      for sign in visible { signs.push_char(sign) }
+    } else {
+      signs.clear()
+    }
+  }
+
+  signs
 }
 
 // In a script that has no spaces we can't see where words end, so each character stands alone.

@@ -53,3 +53,23 @@ test "sentences cross at a word or a sign that both have" {
   expect Sentence("dog").crossings(Sentence("dogs"), 99, edit rng).is_empty()
   expect Sentence("a ".repeat(999)).crossings(Sentence("b ".repeat(999)), 5, edit rng).size == 5
 }
+
+test "an ending is all of the signs after the last word, and nothing else" {
+  phrase = each("¡Sí, hoy", "at 5 p.m", "un po'", "cafe\u{301}", "5 m²", "猫だ。犬", "ကား", "")
+  (typed, signs) = each(
+    ("", ""),
+    (".", "."),
+    ("\u{a0}.", "."),
+    ("!.", "!."),
+    (". . .", "..."),
+    (" ? »", "?»"),
+    (".'", ".'"),
+    (" -", "-"),
+    ("。」", "。」"),
+    (" 🙂", "🙂"),
+    ("\u{200f}", ""),
+    ("\u{200f}?\u{200f}", "?"),
+  )
+
+  expect ending(phrase + typed) == signs
+}
