@@ -19,6 +19,8 @@
    its stop then counts as listed, in all of these rules.
 10. Without that option, a list that isn't refused gives the same quiz and advice as before there was
     one. The other rules come first, so a sentence that would now be refused isn't suggested.
+11. With `--optional-stop`, where an answer has an optional stop, no suggestion lacks an ending or has
+    one that I didn't use.
 
 ## Other rules
 - A list is UTF-8. CR LF, and the spaces and byte-order marks around any line, are ignored, so lists
@@ -73,4 +75,6 @@
   it never looks like a prompt or a mark, or has a space at either end.
 - With `--optional-stop`, advice is for a run with that option. A sentence is suggested once, with its
   stop, and counts once toward the ten. A mark turns it down whether or not the mark has the stop.
-  Where answers have stops, a suggestion ends as one of the answers does: in the same sign, or in none.
+- An ending is made of punctuation and symbols, so invisible characters don't count in it. An apostrophe
+  or a hyphen that touches the last word, as in `un po'`, is part of that word. Only the answers that I
+  typed give endings: `He said "no".` gives `".` and not `"`.

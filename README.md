@@ -104,7 +104,10 @@ Nor do direction marks, or the spaces that they leave at either end. All else co
 missing accent or a zero-width non-joiner.
 
 With `--optional-stop` as well, the advice is for a run with that option. A missing sentence is
-suggested once, with its stop, and a mark turns it down whether or not the mark has the stop.
+suggested once, with its stop, and a mark turns it down whether or not the mark has the stop. A
+sentence's ending is the signs after its last word, without spaces. Where any answer has an optional
+stop, each suggestion has an ending, and it's the whole ending of one of that exercise's answers. That
+can take more sentences, or leave nothing to add.
 
 The search may miss an addition. We drew 400 exercises of up to a hundred answers that fitted, and were
 reported once one to three answers were dropped. **It found nothing to add for 1 of the 400,** and
@@ -130,6 +133,8 @@ which the mark doesn't turn down.
   each suggested sentence in turn.
 - An addition has one to ten sentences, in order, and none is already listed or marked wrong. With
   `--optional-stop`, leaving off a suggestion's stop doesn't give a marked sentence either.
+- Where an answer has an optional stop, each suggestion has an ending, and an answer that you typed has
+  the same one.
 
 **Proved.**
 - The check uses the limits that the options give, and the list that was read.
@@ -160,8 +165,7 @@ which the mark doesn't turn down.
 - That a later run does what the trial did, and reads a pasted suggestion as that same answer. Tests
   follow each printed remedy on drawn exercises.
 - That every answer whose stop should be optional is recognized.
-- That a suggestion comes once, with its stop. **If any answer ends without a stop, a suggestion may
-  lack one too,** as REVIEWS.md shows, and the quiz then accepts it only without.
+- That a suggestion comes once, with its stop, and which signs make up a sentence's ending.
 - That the comparison with a mark ignores direction marks and the encoding of accents, and nothing else.
   The proofs take that comparison as it is.
 - That `! I see.` also turns down the suggestion `I see`, with `--optional-stop`.
@@ -188,5 +192,5 @@ which the mark doesn't turn down.
 | writer, cover | Choosing a few lines that accept every answer, for a quiz or with a few sentences added |
 | advice, phrasebook | Trying out remedies, and which sentences may be suggested |
 | growth, draft | Growing one line, a choice at a time, while every combination is listed or may be suggested |
-| variation, notation | Where two sentences differ, and how brackets are spelled |
+| variation, notation | Words and endings, where two sentences differ, and how brackets are spelled |
 | second_reader.tests | The independent reader, which only tests use |

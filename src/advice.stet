@@ -181,8 +181,8 @@ fn fewest_additions(listed: Listed, limits: Limits) -> List<Text>? {
   exercise = listed.accepted()
   if exercise.answers.any(answer => notation.width(answer) > limits.max_width) { return none }
 
-  phrasebook = Phrasebook(exercise.answers, listed.wrong, listed.final_stop)
-  proposals = cover.find_additions(Set.of(exercise.answers), limits, phrasebook, max_additions)
+  book = Phrasebook(listed.exercise.answers, listed.wrong, listed.final_stop)
+  proposals = cover.find_additions(Set.of(exercise.answers), limits, book, max_additions)
   for proposal in reverse proposals {
     // The order of the answers steers the writer, so they're tried in the order that's printed.
     additions = proposal.sorted()
@@ -201,7 +201,13 @@ fn may_suggest(additions: [Text], listed: Listed) -> Bool {
       not marks.is_marked(sentence, listed.wrong)
         and not is_marked_without_stop(sentence, listed)
         and not listed.accepted().answers.has(sentence)
+        and ends_as_required(sentence, listed)
     }
+  }
+
+  if phrasebook.required_endings(listed.exercise.answers, listed.final_stop) is some(endings)
+      and not additions.all(sentence => endings.has(variation.ending(sentence))) {
+    return false
   }
 
   answers = listed.accepted().answers

@@ -123,11 +123,10 @@ test "a sentence that was typed only without its stop may be suggested with it" 
     == ["Yo estoy cansada."]
 }
 
-test "answers without a stop get a suggestion without one, beside answers that have one" {
-  expect fewest_additions(
-    exercise_of(tired("") + "Tengo mucho sueño ahora mismo.", :optional),
-    room(2, 40),
-  ) == ["Yo estoy cansada"]
+test "beside an answer that has a stop, answers without one get no suggestion without one" {
+  // At this width, their line has no room for a stop.
+  listed = exercise_of(tired("") + "Tengo mucho sueño ahora mismo.", :optional)
+  expect fewest_additions(listed, room(2, 36)) is none
 }
 
 test "a mark turns a suggestion down, with or without its stop" {

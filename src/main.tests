@@ -357,26 +357,27 @@ test "with --optional-stop, a missing sentence is suggested once, with its stop"
   })
 }
 
-fn suggested_with_optional_stop(answers: Str, max_width: Int) -> Text {
+fn advice_with_optional_stop(answers: Str, max_width: Int) -> Text {
   options = "--optional-stop --advise --max-lines 1 --max-width {max_width}"
   run = run_command(options, input: "? p\n{answers}")
   expect run.exit_code == 1
-  run.stdout.lines()[3..].join("\n")
+  run.stdout.trim_prefix("line 1: p\nfits with --max-lines 2\n")
 }
 
 test "with --optional-stop, one answer without a stop doesn't cost a suggestion its own"
     with scenarios {
   with_tool(() => {
-    expect suggested_with_optional_stop("I see the dog.\nI see the hound\nWe see the dog.\n", 31)
-      == "fits if you add:\nI see the hound.\nWe see the hound."
+    expect advice_with_optional_stop("I see the dog.\nI see the hound\nWe see the dog.\n", 31)
+      == "fits with --max-width 77\nfits if you add:\nI see the hound.\nWe see the hound.\n"
   })
 }
 
 test "with --optional-stop, advice makes up no ending" with scenarios {
   with_tool(() => {
-    expect suggested_with_optional_stop("Yo estoy tan cansado hoy!\nYo estoy cansado hoy.\n", 45)
-      == "fits if you add:\nYo estoy cansado hoy!\nYo estoy tan cansado hoy."
-    expect suggested_with_optional_stop("Très bien.\nTrès bon...\n", 22) == "found nothing to add"
+    expect advice_with_optional_stop("Yo estoy tan cansado hoy!\nYo estoy cansado hoy.\n", 45)
+      == "fits with --max-width 52\nfits if you add:\nYo estoy cansado hoy!\nYo estoy tan cansado hoy.\n"
+    expect advice_with_optional_stop("Très bien.\nTrès bon...\n", 22)
+      == "fits with --max-width 24\nfound nothing to add\n"
   })
 }
 

@@ -1,34 +1,46 @@
 // Says which sentences advice may suggest for an exercise.
-import unicode
 import ./answer_list
 import ./full_stop { FinalStop }
 import ./marks
-import ./variation { Sentence }
+import ./variation { Sentence, ending }
 
 pub type Phrasebook {
   pieces: Set<Text>,
   wrong: Set<Text>,  // the keys of the marks, with and without an optional stop
   final_stop: FinalStop,
-  endings: Set<Text>?,  // how the answers end, or none if no answer has an optional stop
+  endings: Set<Text>?,
 }
 
+// `answers` are the ones that were typed, since leaving off a stop can make a new ending.
 pub fn Phrasebook.new(
   answers: [Text],
   wrong: [Text],
   final_stop: FinalStop = :required,
 ) -> Phrasebook {
-  has_optional_stop =
-    final_stop is :optional and answers.any(answer => full_stop.without_stop(answer) is not none)
   Phrasebook {
     pieces: Set.of(answers.flat_map(answer => Sentence(answer).pieces().map(piece => piece.text))),
     wrong: Set.of(final_stop.accepted(wrong.map(mark => marks.key(mark)))),
     final_stop,
-    endings: if has_optional_stop {
-      Set.of(full_stop.full_forms(answers).map(answer => ending(answer)))
-    } else {
-      none
-    },
+    endings: required_endings(answers, final_stop),
   }
+}
+
+// A suggestion must have one of these endings. It's none if no answer has an optional stop.
+pub fn required_endings(answers: [Text], final_stop: FinalStop) -> Set<Text>? {
+  claim (result is none)
+    == (final_stop is :required
+      or every answer in answers { full_stop.without_stop(answer) is none })
+  claim if result is some(endings) {
+    every signs in endings {
+      signs != "" and any answer in answers { ending(answer) == signs }
+    }
+  }
+
+  if final_stop is :required or answers.all(answer => full_stop.without_stop(answer) is none) {
+    return none
+  }
+
+  Set.of(answers.map(answer => ending(answer)).filter(signs => signs != ""))
 }
 
 // Phrases that are whole words in their own sentences can still run together into a new word, or
@@ -45,7 +57,7 @@ pub fn Phrasebook.forms_per_suggestion(self) -> Int {
 }
 
 // What the teacher would paste to gain just the `unlisted` sentences. It's none if they have a
-// sentence only with its stop, or only without it.
+// sentence only with its stop, or only without it, or with an ending that no answer has.
 pub fn Phrasebook.suggestions(self, unlisted: [Text], listed: Set<Text>) -> List<Text>? {
   endings = @endings else return copy unlisted
   suggestions = full_stop.full_forms(unlisted)
@@ -54,14 +66,4 @@ pub fn Phrasebook.suggestions(self, unlisted: [Text], listed: Set<Text>) -> List
   if not suggestions.all(sentence => endings.has(ending(sentence))) { return none }
 
   suggestions
-}
-
-// The sign that a sentence ends in, which is empty if it ends in a word.
-fn ending(sentence: Str) -> Text {
-  var characters = sentence.chars
-  if characters.next_back() is some(last) and unicode.is_punctuation_or_symbol(last) {
-    "{last}"
-  } else {
-    ""
-  }
 }

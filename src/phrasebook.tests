@@ -32,3 +32,10 @@ test "a sentence isn't suggested for just one of its forms" {
   expect phrasebook.suggestions(["the car", "a car!", "the car."], listed) == ["a car!", "the car."]
   expect phrasebook.suggestions([each("the car", "the car.")], listed) is none
 }
+
+test "an ending counts only if it was typed" {
+  answers: List<Text> = ["a car?.", "the owl"]
+  (listed, unlisted): (Set<Text>, List<Text>) = (Set.of(answers), ["the car?"])
+  expect Phrasebook(answers, [], :optional).suggestions(unlisted, listed) is none
+  expect Phrasebook(answers + ["a car?"], [], :optional).suggestions(unlisted, listed) == unlisted
+}

@@ -77,6 +77,10 @@ def drawn_case(rng):
             return kept, dropped, *limits
 
 
+def ending(sentence):
+    return re.search(r"\W*$", sentence)[0].replace(" ", "")
+
+
 def followed_advice(lines, max_lines, max_width):
     """Checks each remedy by running again, and returns the sentences that were suggested."""
     result = run(lines, max_lines, max_width, "--advise")
@@ -90,7 +94,8 @@ def followed_advice(lines, max_lines, max_width):
     assert more_width > max_width and is_written(lines, max_lines, more_width), context
     assert not is_written(lines, max_lines, more_width - 1), context
 
-    words = {word for line in lines if line[0] != "!" for word in re.findall(r"\w+", line)}
+    answers = [line for line in lines if line[0] != "!"]
+    words = {word for line in answers for word in re.findall(r"\w+", line)}
     assert added == sorted(set(added)), context
     assert not added or is_written(lines + added, max_lines, max_width), context
     for sentence in added:
@@ -99,6 +104,8 @@ def followed_advice(lines, max_lines, max_width):
         if OPTIONS and not sentence.endswith("."):
             assert not {f"{sentence}.", f"! {sentence}."} & {*lines, *added}, context
             assert not all(line.endswith(".") for line in lines), context
+        if OPTIONS and any(line.endswith(".") for line in answers):
+            assert ending(sentence) in set(map(ending, answers)) - {""}, context
         others = [other for other in added if other != sentence]
         assert not is_written(lines + others, max_lines, max_width), context
     return added
