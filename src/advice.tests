@@ -129,6 +129,15 @@ test "beside an answer that has a stop, answers without one get no suggestion wi
   expect fewest_additions(listed, room(2, 36)) is none
 }
 
+test "a line whose answers all lack a stop gains one, if its suggestions need an ending" {
+  stop = each(".", " .", "。")
+  listed = exercise_of(tired("") + "Tengo mucho sueño ahora mismo{stop}", :optional)
+  expect fewest_additions(listed, room(2, 40))
+    == ["Estoy cansada", "Estoy cansado", "Yo estoy cansada", "Yo estoy cansado"].map(
+      bare => "{bare}{stop}"
+    )
+}
+
 test "a mark turns a suggestion down, with or without its stop" {
   listed = exercise_of("{tired(".")}! Yo estoy cansada{each(".", "")}", :optional)
   expect fewest_additions(listed, each(room(1, 40), room(2, 34))) is none

@@ -3,7 +3,7 @@ import random { Rng }
 import ./draft { Combinations, Draft, Leeway, Opening }
 import ./notation
 import ./phrasebook { Phrasebook }
-import ./variation { Sentence, Variation }
+import ./variation { Sentence, Variation, ending }
 
 const crossings_per_partner = 40
 
@@ -49,7 +49,8 @@ pub fn Grower.grow(edit self, take goal: Goal, edit rng: Rng) -> Line {
 
   loop {
     openings = draft.openings(@max_width)
-    move = @best_move(draft, openings, edit candidates, is_accepted, goal, edit rng) else break
+    best = @best_move(draft, openings, edit candidates, is_accepted, goal, edit rng)
+    move = (best else @stop_move(seed, draft, openings, goal.leeway)) else break
     draft.add(openings[move.opening], move.variation)
     for answer in move.gained.positions { is_accepted[answer] = true }
     goal.leeway.grant(move.gained.unlisted)
@@ -119,6 +120,33 @@ fn Grower.best_move(
   }
 
   best
+}
+
+// A sentence that has no ending can only be suggested with a stop. If no answer in the line has
+// one, that choice gains no answer, so `best_move` never makes it.
+fn Grower.stop_move(
+  self,
+  seed: Sentence,
+  draft: Draft,
+  openings: [Opening],
+  leeway: Leeway,
+) -> Move? {
+  stop = try @phrasebook?.stop
+  if ending(seed.text) != "" { return none }
+  sentences = draft.sentences()
+  if sentences.has("{seed.text}{stop}") { return none }
+  if sentences.all(sentence => @listed.has(sentence) or ending(sentence) != "") { return none }
+
+  variation = Variation { start: seed.text.size, end: seed.text.size, words: stop }
+  index = try openings.find_min_by(opening => {
+    (not opening.has_room_for(variation), draft.width_with(opening, variation))
+  })
+
+  if draft.width_with(openings[index], variation) > @max_width { return none }
+  gained = try draft.combinations(openings[index], variation, @listed, leeway)
+  if not gained.unlisted.all(sentence => @may_suggest(sentence)) { return none }
+
+  Move { opening: index, variation, gained, score: 0.0 }
 }
 
 fn Grower.may_suggest(self, sentence: Str) -> Bool {

@@ -9,6 +9,7 @@ pub type Phrasebook {
   wrong: Set<Text>,  // the keys of the marks, with and without an optional stop
   final_stop: FinalStop,
   endings: Set<Text>?,
+  pub readonly stop: Text?,  // the first optional stop in the answers, with the spaces before it
 }
 
 // `answers` are the ones that were typed, since leaving off a stop can make a new ending.
@@ -22,7 +23,16 @@ pub fn Phrasebook.new(
     wrong: Set.of(final_stop.accepted(wrong.map(mark => marks.key(mark)))),
     final_stop,
     endings: required_endings(answers, final_stop),
+    stop: if final_stop is :optional { first_stop(answers) } else { none },
   }
+}
+
+fn first_stop(answers: [Text]) -> Text? {
+  for answer in answers {
+    if full_stop.without_stop(answer) is some(bare) { return copy answer[bare.size..] }
+  }
+
+  none
 }
 
 // A suggestion must have one of these endings. It's none if no answer has an optional stop.
