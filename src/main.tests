@@ -54,6 +54,32 @@ test "an exercise that doesn't fit is given back whole, and the rest are written
   })
 }
 
+test "brackets keep a word whole, and still stand beside the signs between words" with scenarios {
+  with_tool(() => {
+    (answers, line) = each(
+      ("I don´t go.\nI won´t go.", "I [don´t|won´t] go."),
+      (
+        "Die Lehrer*innen kommen.\nDie Schüler*innen kommen.",
+        "Die [Lehrer*innen|Schüler*innen] kommen.",
+      ),
+      ("Se on EU:n lippu.\nSe on USA:n lippu.", "Se on [EU:n|USA:n] lippu."),
+      ("I don'\u{200f}t stay.\nI won'\u{200f}t stay.", "I [don'\u{200f}t|won'\u{200f}t] stay."),
+      ("He said \"yes\" to me.\nHe said \"no\" to me.", "He said \"[yes|no]\" to me."),
+      ("Er sagt: ja, gern.\nEr meint: ja, gern.", "Er [sagt|meint]: ja, gern."),
+      ("\"Nein, danke.\"", "\"Nein, danke.\""),
+    )
+
+    expect run_command("", input: "? p\n{answers}\n").stdout == "? p\n{line}\n"
+  })
+}
+
+test "an exercise that only fits with a cut word is reported" with scenarios {
+  with_tool(() => {
+    run = run_command("--max-lines 1 --max-width 18", input: "? p\nI don´t go.\nI won´t go.\n")
+    expect (run.exit_code, run.stdout) == (1, "")
+  })
+}
+
 test "an answer that is too long once it's escaped is named" with scenarios {
   with_tool(() => {
     expect run_command("list --max-width 11").exit_code == 0

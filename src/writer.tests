@@ -56,6 +56,11 @@ test "repeated answers count once, and case and spaces matter" {
   _ = folded(["a b", "a  b", "A b", "a\tb"], Limits { max_lines: 1, max_width: 80 })
 }
 
+test "two choices that are sound apart don't meet inside a word" {
+  line = each("The code is [1|a]:[2|b] now.", "I will go any[,|][ |]way.")
+  expect folded(expansions([line]), Limits { max_lines: 1, max_width: 80 }) != [line]
+}
+
 test "brackets in a sentence are escaped" {
   expect folded([`Type [a] or | now`, `Type [a] or \ now`]) == [`Type \[a\] or [\||\\] now`]
 }
