@@ -1,6 +1,7 @@
 // These tests write exercises and read them back with the real Python module.
 import random
 import ./old_quiz { OldQuiz }
+import ./words { Symbol }
 
 const usual = Limits { max_lines: 4, max_width: 80 }
 
@@ -132,6 +133,29 @@ test "lines and choices come in the order in which the list first uses them" (
       })
 
       expect ranks.is_sorted()
+    }
+  }
+}
+
+type Fragment = List<Symbol> where it.size <= 2
+
+test "no bracket stands inside a word of any sentence that its line accepts" (
+  start: Fragment,
+  firsts: [Fragment; 2],
+  middle: Symbol?,
+  seconds: [Fragment; 2],
+) {
+  // The long phrases make it worth folding.
+  groups = [firsts, seconds].map(pair => "[{words.spelled(pair[0])}|{words.spelled(pair[1])}]")
+  between = middle.map(symbol => "{symbol.character}") else ""
+  answers = expansions(["aaa aaa aaa{words.spelled(start)}{groups.join(between)}aaa aaa aaa"])
+  for line in folded(answers) {
+    for at, byte in line.bytes {
+      if byte is not '[' | ']' { continue }
+      cut = if byte == '[' { at } else { at + 1 }
+      for head in expansions(["({line[..cut]}"]) {
+        expect expansions(["{line[cut..]})"]).all(tail => not words.is_inside(head, tail))
+      }
     }
   }
 }

@@ -36,7 +36,7 @@ def is_line_break(character):
 
 
 def joins_words(character):
-    return re.fullmatch(
+    return character in "´`‛′᾽:*_\"" or re.fullmatch(
         r"(?!TAG ).*(HYPHEN|HYPHEN-MINUS|APOSTROPHE|MAQAF|GERESH|GERSHAYIM)"
         r"|(LEFT|RIGHT) SINGLE QUOTATION MARK|MIDDLE DOT|WORD JOINER",
         unicodedata.name(character, ""),

@@ -6,7 +6,7 @@ import subprocess
 import sys
 
 sys.dont_write_bytecode = True
-from characters import ALL, SPACES, is_line_break, is_question_mark, joins_words
+from characters import ALL, SPACES, is_invisible, is_line_break, is_question_mark, joins_words
 
 # Line breaks and the byte-order mark can't be inside a line.
 CHARACTERS = [c for c in ALL if not is_line_break(c) and c != "\ufeff"]
@@ -39,8 +39,12 @@ code, quiz, errors = run(exercise("p", answers), max_width=1)
 assert (code, quiz) == (1, ""), ascii(errors[:1000])
 assert f"\n{exercise('p', [answer.strip(SPACES) for answer in answers])}\n" in errors
 
-# Brackets don't cut a word at any hyphen or apostrophe.
-pairs = [(f"a{c}b", f"a{c}c") for c in CHARACTERS if joins_words(c)]
+# Brackets don't cut a word at any sign that holds one together, or at any invisible character.
+inside = [c for c in CHARACTERS if joins_words(c)]
+for c in CHARACTERS:
+    if is_invisible(c) and c not in SPACES:
+        inside += [c, f"{c}'", f"-{c}", f"{c}:{c}"]
+pairs = [(f"a{middle}b", f"a{middle}c") for middle in inside]
 listed = "".join(exercise("p", [f"I can see {word}." for word in pair]) for pair in pairs)
 code, quiz, errors = run(listed, max_width=80)
 assert code == 0, ascii(errors[:1000])
