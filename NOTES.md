@@ -21,6 +21,7 @@
     one. The other rules come first, so a sentence that would now be refused isn't suggested.
 11. With `--optional-stop`, where an answer has an optional stop, no suggestion lacks an ending or has
     one that I didn't use.
+12. Brackets never cut a word, even when nothing else fits.
 
 ## Other rules
 - A list is UTF-8. CR LF, and the spaces and byte-order marks around any line, are ignored, so lists
@@ -51,9 +52,8 @@
 - Exercises keep their order, and two with the same prompt stay separate.
 - Brackets, bars and backslashes in a list are ordinary text, and are escaped in the quiz.
 - A line's width is its Unicode code points, with brackets and escapes. Prompts have no limit.
-- Brackets don't nest. They never cut a word, even at an apostrophe, a hyphen or a middle dot, or when
-  nothing else fits. They may cut a number at its comma or point. In scripts without spaces, such as
-  Japanese or Thai, they may stand between any two characters.
+- Brackets don't nest. They may stand between a word and an invisible character that's just outside it.
+  Digits count as part of a word, so an invisible character between two of them holds as well.
 - Among the fits that it finds, the writer takes the one with the fewest characters.
 - Lines may accept some of the same sentences. They and their choices come in the order in which the
   list first uses them, except that an empty choice comes last.

@@ -38,6 +38,14 @@ Any other quoted line is an answer, quotes and all.
     ? I am buying a car.
     Ich kaufe [mir |][ein Auto|einen Wagen].
 
+Brackets never cut a word, even if nothing else fits. These hold a word together:
+- hyphens, the middle dot `·`, and apostrophes, which include `'`, `‘`, `’`, `´`, `` ` ``, `‛`, `′` and `᾽`
+- `:`, `*`, `_` and `"` between two letters, as in `EU:n` and `Lehrer*innen`
+- invisible characters inside it, even beside one of those signs
+
+Brackets may stand at any other sign, such as the one in `and/or`, `10:30` or `2.5`. In a script without
+spaces, such as Japanese or Thai, they may stand between any two characters.
+
 An exercise may have 4 answer lines of 80 characters, unless `--max-lines` or `--max-width` says
 otherwise. One that doesn't fit is left out of the quiz and printed on standard error, with the
 reason and all of its answers and marks. Try `tmp/main --max-lines 1 --max-width 30 example.txt`.
@@ -193,4 +201,4 @@ which the mark doesn't turn down.
 | advice, phrasebook | Trying out remedies, and which sentences may be suggested |
 | growth, draft | Growing one line, a choice at a time, while every combination is listed or may be suggested |
 | variation, notation | Words and endings, where two sentences differ, and how brackets are spelled |
-| second_reader.tests | The independent reader, which only tests use |
+| second_reader.tests, words.tests | The independent reader and a plain model of words, which only tests use |

@@ -22,7 +22,9 @@ pub fn spelled(symbols: [Symbol]) -> Text { symbols.map(symbol => "{symbol.chara
 
 fn visible_kinds(text: Str) -> List<Kind> {
   text.chars
-    .map(character => Symbol.all.first_where(symbol => symbol.character == character)?.kind else :other)
+    .map(
+      character => Symbol.all.first_where(symbol => symbol.character == character)?.kind else :other
+    )
     .filter(kind => kind is not :invisible)
 }
 
