@@ -1,7 +1,7 @@
 // One answer line in the making. It starts as a single sentence, its seed, and takes in
 // variations of the seed as choices. Positions are bytes of the seed.
 import ./notation
-import ./variation { Variation }
+import ./variation { Sentence, Variation }
 
 // A pair of brackets. One of its choices is the seed's own text from `start` to `end`.
 data Group { start: Size, end: Size, choices: List<Text> }
@@ -129,14 +129,19 @@ fn Draft.padding_width(self, start: Size, inner_start: Size, inner_end: Size, en
 }
 
 // The sentences that `add` would bring in. It's none if more of them are unlisted than the leeway
-// allows, and then the choice mustn't be added there.
+// allows, or if its brackets would cut a word in a listed one, and then the choice mustn't be added
+// there. `answers` has the listed sentences, in the same order.
 pub fn Draft.combinations(
   self,
   opening: Opening,
   variation: Variation,
   listed: Set<Text>,
+  answers: [Sentence],
   leeway: Leeway,
 ) -> Combinations? {
+  start = min(opening.merged?.start else variation.start, variation.start)
+  end = max(opening.merged?.end else variation.end, variation.end)
+
   var found = Combinations {}, sentence = ""
   for head in opening.heads {
     for tail in opening.tails {
@@ -147,6 +152,14 @@ pub fn Draft.combinations(
       sentence.add(@seed[variation.end..opening.room_end])
       sentence.add(tail)
       if listed.position(sentence) is some(position) {
+        // Choices can run together into a word that neither makes alone, as in `any[,|][ |]way`.
+        // Any such word that's new to the line crosses one of these two brackets.
+        open = head.size + (start - opening.room_start)
+        close = sentence.size - tail.size - (opening.room_end - end)
+        if not (answers[position].can_cut_at(open) and answers[position].can_cut_at(close)) {
+          return none
+        }
+
         found.positions.push(position)
       } else if not leeway.granted.has(sentence) {
         if found.unlisted.size >= leeway.spare { return none }

@@ -101,8 +101,9 @@ fn Grower.best_move(
       if not opening.has_room_for(candidate.variation) { continue }
       width = draft.width_with(opening, candidate.variation)
       if width > @max_width { continue }
-      var gained =
-        draft.combinations(opening, candidate.variation, @listed, goal.leeway) else continue
+      var gained = draft.combinations(
+        opening, candidate.variation, @listed, @sentences, goal.leeway,
+      ) else continue
 
       is_possible = true
       @work += gained.positions.size + gained.unlisted.size
@@ -143,7 +144,7 @@ fn Grower.stop_move(
   })
 
   if draft.width_with(openings[index], variation) > @max_width { return none }
-  gained = try draft.combinations(openings[index], variation, @listed, leeway)
+  gained = try draft.combinations(openings[index], variation, @listed, @sentences, leeway)
   if not gained.unlisted.all(sentence => @may_suggest(sentence)) { return none }
 
   Move { opening: index, variation, gained, score: 0.0 }

@@ -78,6 +78,8 @@ fn role_of(base: Char, follows_invisible: Bool) -> Role {
   if is_stray_accent { :letter } else { :outside }
 }
 
+pub fn Sentence.can_cut_at(self, at: Size) -> Bool { @can_cut[at] }
+
 // A word, or a space or a sign between words.
 pub data Piece { start: Size, text: Text }
 
