@@ -407,6 +407,15 @@ test "with --optional-stop, advice makes up no ending" with scenarios {
   })
 }
 
+test "the closing line writes both of its numbers with a comma" with scenarios {
+  with_tool(() => {
+    list = "? a\nb\n".repeat(1000)
+    expect run_command("", input: list).stderr == summary("1,000 of 1,000 exercises")
+    expect run_command("--advise", input: list)
+      == CommandResult { stderr: "fold-answers: 1,000 of 1,000 exercises fit\n" }
+  })
+}
+
 test "bad input writes nothing" with scenarios {
   with_tool(() => {
     write_file("latin1", concat(["? a\n", [0xe9]]))
