@@ -64,7 +64,7 @@
 - If a report can't be written, the rest of the quiz still is, and the exit code is 3.
 - A run that loses no output ends with a line on standard error that counts the exercises written,
   unless the list or an option was refused. If any was reported, that line mentions `--advise`. With
-  `--advise`, it counts the exercises that fit.
+  `--advise`, it counts the exercises that fit. Both of its numbers have commas, as in `1,200`.
 - Advice has a block for each exercise that would be reported, in the list's order. At one less than
   a limit that it names, the exercise is reported. A limit that can't help is left out.
 - Advice suggests as few sentences as it can find, and ten at most, in code point order. Without any

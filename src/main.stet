@@ -170,8 +170,9 @@ fn print_quiz(exercises: [Listed], limits: Limits) -> u8 {
 
   if is_report_lost { return finish(output_lost, "the report is incomplete") }
 
-  summary = "wrote {texts.size} of {exercises.size.with_noun("exercise", "exercises")}, "
-    + "each matched with the list by the old reader"
+  summary =
+    "wrote {texts.size.with_commas()} of {exercises.size.with_noun("exercise", "exercises")}, "
+      + "each matched with the list by the old reader"
   if texts.size == exercises.size { return finish(all_fit, summary) }
   finish(some_unfit, "{summary}; use --advise to see how to make the rest fit")
 }
@@ -182,9 +183,10 @@ fn print_advice(exercises: [Listed], limits: Limits) -> u8 {
     return finish(output_lost, "the output is incomplete: {e}")
   }
 
+  fitting = exercises.size - blocks.size
   finish(
     if blocks.is_empty() { all_fit } else { some_unfit },
-    "{exercises.size - blocks.size} of {exercises.size.with_noun("exercise", "exercises")} fit",
+    "{fitting.with_commas()} of {exercises.size.with_noun("exercise", "exercises")} fit",
   )
 }
 
