@@ -111,7 +111,9 @@ pub fn ending(sentence: Str) -> Text {
 }
 
 fn is_word_character(character: Char) -> Bool {
-  if joiners.has(character) { return true }
+  // This is asked twice of most characters in a list, so the commonest skip the tables.
+  if character == ' ' { return false }
+  if character is 'a'..='z' or joiners.has(character) { return true }
 
   (unicode.is_letter(character) or unicode.is_digit(character))
     and has_spaces(unicode.script(character))
