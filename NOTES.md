@@ -18,7 +18,7 @@
 9. With `--optional-stop`, the final full stop is all that a student may leave out. An answer without
    its stop then counts as listed, in all of these rules.
 10. Without that option, a list that isn't refused gives the same quiz and advice as before there was
-    one. The other rules come first, so a sentence that would now be refused isn't suggested.
+    one. The other rules here come first, including those on words, marks and quoted lines.
 11. With `--optional-stop`, where an answer has an optional stop, no suggestion lacks an ending or has
     one that I didn't use.
 12. Brackets never cut a word, even when nothing else fits.

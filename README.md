@@ -75,7 +75,7 @@ and then without the stop. So `I see the dog.` and `I see the hound.` give:
 - An answer stays as it is if it ends in anything else, or in two stops or more, as `Bueno...` and
   `Bueno. . .` do, or if it's only a stop.
 - No stop is ever added. Prompts, and stops inside a sentence, are untouched.
-- If you listed both forms, nothing changes. A report has just the lines that you typed.
+- If you listed both forms, the quiz doesn't change. A report has just the lines that you typed.
 - A list is refused if an answer without its stop is marked wrong, as with `I see.` and `! I see`.
 
 `[.|]` takes three more characters than `.`, so an exercise that only just fitted may be reported.
@@ -101,6 +101,9 @@ reported. Say that this is list.txt:
 Any one of the three is enough. To add the sentences, paste them all, in that order, at the end of the
 exercise. There are ten at most, and each recombines the exercise's own phrases.
 
+**An advised limit may not be the least.** Occasionally an exercise fits at one limit and not at a higher
+one, as one does at widths 76 and 78 but not 77. So raising a limit can get another exercise reported.
+
 The program knows no grammar, so read them first. To turn one down, put it among the exercise's
 answers after a `!` and a plain space, as in `! I have a automobile.` The advice then has another
 addition, or says `found nothing to add`. A line that only looks like such a mark is refused: `!` and
@@ -120,7 +123,8 @@ can take more sentences, or leave nothing to add.
 The search may miss an addition. We drew 400 exercises of up to a hundred answers that fitted, and were
 reported once one to three answers were dropped. **It found nothing to add for 1 of the 400,** and
 never suggested more sentences than were dropped. `PROGRAM=tmp/main test/dropped_answers.py 400`
-repeats that in about ten minutes. With `200 --optional-stop` in place of `400`, it missed none.
+repeats that in about ten minutes. With `200 --optional-stop` in place of `400`, it found nothing for 13
+and suggested more for 3. Each of those had lost an answer that can't be suggested, because of its ending.
 
 Advice runs the search many times. For a hundred answers it took 3 to 26 seconds, and about a minute
 when each was hundreds of words long or repeated one character dozens of times. A thousand unrelated
@@ -182,12 +186,12 @@ which the mark doesn't turn down.
   and on drawn lines, both sound and damaged. Both readers follow the format that we defined.
 - That a whole quiz reads as its exercises do one by one, and has them in the list's order. Whole
   runs on drawn lists are judged by the independent reader.
-- Splitting the list into lines and trimming them, which lines only look like marks, and which
-  characters count as invisible, as line breaks or as other question marks. One script tries each
+- Splitting the list into lines and trimming them, which lines are quoted or only look like marks, and
+  which characters count as invisible, as line breaks or as other question marks. One script tries each
   character of those kinds in Python's Unicode tables, and another sends every character that a line
   can hold into a quiz and into a report.
 - That brackets keep words whole, and the order of lines and choices.
-- Turning the command line into options, and their defaults.
+- Turning the command line into options, and their defaults. The counts in the closing line.
 
 ## The code
 | In src/ | Job |

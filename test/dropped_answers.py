@@ -114,11 +114,16 @@ def followed_advice(lines, max_lines, max_width):
 def outcome(seed):
     kept, dropped, *limits = drawn_case(random.Random(seed))
     added = followed_advice(kept, *limits)
+    # Putting the dropped answers back would do, unless the rule on endings forbids suggesting them.
+    endings = set(map(ending, kept)) - {""}
+    has_optional_stop = OPTIONS and any(answer.endswith(".") for answer in kept)
+    is_barred = has_optional_stop and not set(map(ending, dropped)) <= endings
+    note = ", where a dropped answer's ending is ruled out" if is_barred else ""
     if not added:
-        return "found nothing"
+        return f"found nothing{note}"
     if seed % 4 == 0:
         followed_advice([f"! {added[0]}", *kept], *limits)
-    return "suggested more than were dropped" if len(added) > len(dropped) else "found"
+    return f"suggested more than were dropped{note}" if len(added) > len(dropped) else "found"
 
 
 count = int(sys.argv[1]) if sys.argv[1:] else 16
