@@ -101,9 +101,6 @@ reported. Say that this is list.txt:
 Any one of the three is enough. To add the sentences, paste them all, in that order, at the end of the
 exercise. There are ten at most, and each recombines the exercise's own phrases.
 
-**An advised limit may not be the least.** Occasionally an exercise fits at one limit and not at a higher
-one, as one does at widths 76 and 78 but not 77. So raising a limit can get another exercise reported.
-
 The program knows no grammar, so read them first. To turn one down, put it among the exercise's
 answers after a `!` and a plain space, as in `! I have a automobile.` The advice then has another
 addition, or says `found nothing to add`. A line that only looks like such a mark is refused: `!` and
@@ -119,6 +116,9 @@ suggested once, with its stop, and a mark turns it down whether or not the mark 
 sentence's ending is the signs after its last word, without spaces. Where any answer has an optional
 stop, each suggestion has an ending, and it's the whole ending of one of that exercise's answers. That
 can take more sentences, or leave nothing to add.
+
+**An advised limit may not be the least.** Occasionally an exercise fits at one limit and not at a higher
+one, as one does at widths 76 and 78 but not 77. So raising a limit can get another exercise reported.
 
 The search may miss an addition. We drew 400 exercises of up to a hundred answers that fitted, and were
 reported once one to three answers were dropped. **It found nothing to add for 1 of the 400,** and
@@ -136,7 +136,7 @@ if they match character for character. A sentence counts as marked wrong if it m
 direction marks and the encoding of accents. **Any other invisible character makes a different sentence,**
 which the mark doesn't turn down.
 
-**Checked on every run.** It's proved that these checks are exact and can't be skipped.
+**Checked on every run.** It's proved that these checks can't be skipped, and that the first is exact.
 - An exercise is printed only if it's within the limits, and the old reader expands it to your prompt
   and your sentences: none added, and none lost. The proof takes the old reader's word. With
   `--optional-stop`, your sentences include the forms without a stop, here and below.
