@@ -49,6 +49,8 @@ spaces, such as Japanese or Thai, they may stand between any two characters.
 An exercise may have 4 answer lines of 80 characters, unless `--max-lines` or `--max-width` says
 otherwise. One that doesn't fit is left out of the quiz and printed on standard error, with the
 reason and all of its answers and marks. Try `tmp/main --max-lines 1 --max-width 30 example.txt`.
+A line's width is its Unicode code points, with brackets and escapes. Prompts have no limit. Brackets,
+bars and backslashes in a list are ordinary text, and are escaped in the quiz.
 
 | Exit code | Meaning |
 |-|-|
