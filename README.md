@@ -206,5 +206,6 @@ which the mark doesn't turn down.
 | writer, cover | Choosing a few lines that accept every answer, for a quiz or with a few sentences added |
 | advice, phrasebook | Trying out remedies, and which sentences may be suggested |
 | growth, draft | Growing one line, a choice at a time, while every combination is listed or may be suggested |
-| variation, notation | Words and endings, where two sentences differ, and how brackets are spelled |
+| variation, crossing | Where two sentences differ, and new sentences made of both |
+| word_breaks, endings, notation | What a word and an ending are, and how brackets are spelled |
 | second_reader.tests, words.tests | The independent reader and a plain model of words, which only tests use |

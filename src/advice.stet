@@ -2,13 +2,13 @@
 // predicts what it will do: each remedy is tried out, just as the teacher's next run would try it.
 import ./answer_list { Listed }
 import ./cover
+import ./endings { ending }
 import ./full_stop
 import ./marks
 import ./notation
 import ./old_quiz { Exercise }
 import ./phrasebook { Phrasebook }
 import ./review { Limit, Limits }
-import ./variation
 import ./writer
 
 const max_additions = 10
@@ -97,8 +97,7 @@ spec fn ends_as_required(sentence: Text, listed: Listed) -> Bool {
   if listed.final_stop is :required { return true }
   if every answer in typed { full_stop.without_stop(answer) is none } { return true }
 
-  variation.ending(sentence) != ""
-    and any answer in typed { variation.ending(answer) == variation.ending(sentence) }
+  ending(sentence) != "" and any answer in typed { ending(answer) == ending(sentence) }
 }
 
 fn is_written(exercise: Exercise, limits: Limits) -> Bool {
@@ -206,7 +205,7 @@ fn may_suggest(additions: [Text], listed: Listed) -> Bool {
   }
 
   if phrasebook.required_endings(listed.exercise.answers, listed.final_stop) is some(endings)
-      and not additions.all(sentence => endings.has(variation.ending(sentence))) {
+      and not additions.all(sentence => endings.has(ending(sentence))) {
     return false
   }
 

@@ -1,7 +1,8 @@
 // One answer line in the making. It starts as a single sentence, its seed, and takes in
 // variations of the seed as choices. Positions are bytes of the seed.
 import ./notation
-import ./variation { Sentence, Variation }
+import ./variation { Variation }
+import ./word_breaks { Sentence }
 
 // A pair of brackets. One of its choices is the seed's own text from `start` to `end`.
 data Group { start: Size, end: Size, choices: List<Text> }
@@ -156,7 +157,7 @@ pub fn Draft.combinations(
         // Any such word that's new to the line crosses one of these two brackets.
         open = head.size + (start - opening.room_start)
         close = sentence.size - tail.size - (opening.room_end - end)
-        if not (answers[position].can_cut_at(open) and answers[position].can_cut_at(close)) {
+        if not (answers[position].can_cut[open] and answers[position].can_cut[close]) {
           return none
         }
 

@@ -1,11 +1,12 @@
 import ./old_quiz { OldQuiz }
-import ./variation { Sentence }
+import ./variation { variations }
+import ./word_breaks { Sentence }
 
 // Each allowed way to make the draft accept `sentence` too.
 fn extensions(draft: Draft, sentence: Str, listed: Set<Text>) -> List<Draft> {
   answers = listed.map(answer => Sentence(answer))
   var drafts = List<Draft>()
-  for variation in Sentence(draft.seed).variations(Sentence(sentence)) {
+  for variation in variations(Sentence(draft.seed), Sentence(sentence)) {
     for opening in draft.openings(1000) {
       if not opening.has_room_for(variation) { continue }
       if draft.combinations(opening, variation, listed, answers, Leeway {}) is none { continue }

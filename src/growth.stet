@@ -1,9 +1,12 @@
 // Grows one line from one answer, by adding the best choice again and again until none is left.
 import random { Rng }
+import ./crossing { draw_crossings }
 import ./draft { Combinations, Draft, Leeway, Opening }
+import ./endings { ending }
 import ./notation
 import ./phrasebook { Phrasebook }
-import ./variation { Sentence, Variation, ending }
+import ./variation { Variation, variations }
+import ./word_breaks { Sentence }
 
 const crossings_per_partner = 40
 
@@ -75,7 +78,8 @@ pub fn Grower.grow(edit self, take goal: Goal, edit rng: Rng) -> Line {
 fn Grower.crossing(self, goal: Goal, edit rng: Rng) -> Sentence? {
   partner = try goal.partners.first()
   if goal.leeway.spare == 0 or rng.chance(0.5) { return none }
-  crossings = @sentences[goal.seed].crossings(@sentences[partner], crossings_per_partner, edit rng)
+  crossings =
+    draw_crossings(@sentences[goal.seed], @sentences[partner], crossings_per_partner, edit rng)
   text = try rng.choice(crossings.filter(crossing => not @listed.has(crossing)))
   if @may_suggest(text) { Sentence(text) } else { none }
 }
@@ -157,7 +161,7 @@ fn Grower.may_suggest(self, sentence: Str) -> Bool {
 fn Grower.candidates(self, seed: Sentence) -> List<Candidate> {
   var candidates = List<Candidate>()
   for answer, sentence in @sentences {
-    for variation in seed.variations(sentence) { candidates.push(Candidate { answer, variation }) }
+    for variation in variations(seed, sentence) { candidates.push(Candidate { answer, variation }) }
   }
 
   candidates
@@ -166,11 +170,11 @@ fn Grower.candidates(self, seed: Sentence) -> List<Candidate> {
 // An answer that differs from the seed in several places may have a choice that none has by itself.
 fn Grower.crossed_candidates(self, seed: Sentence, answer: Int, edit rng: Rng) -> List<Candidate> {
   partner = @sentences[answer]
-  crossings = seed.crossings(partner, crossings_per_partner / 2, edit rng)
-    + partner.crossings(seed, crossings_per_partner / 2, edit rng)
+  crossings = draw_crossings(seed, partner, crossings_per_partner / 2, edit rng)
+    + draw_crossings(partner, seed, crossings_per_partner / 2, edit rng)
   crossings
     .filter(crossing => not @listed.has(crossing))
-    .flat_map(crossing => seed.variations(Sentence(crossing)))
+    .flat_map(crossing => variations(seed, Sentence(crossing)))
     .map(variation => Candidate { answer, variation })
 }
 

@@ -1,8 +1,9 @@
 // Says which sentences advice may suggest for an exercise.
 import ./answer_list
+import ./endings { ending }
 import ./full_stop { FinalStop }
 import ./marks
-import ./variation { Sentence, ending }
+import ./word_breaks { Sentence }
 
 pub type Phrasebook {
   pieces: Set<Text>,
