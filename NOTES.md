@@ -42,6 +42,8 @@ These are the ones that neither SPEC.md nor README.md gives.
 ### Writing a quiz
 - Brackets don't nest. They may stand between a word and an invisible character that's just outside it.
   Digits count as part of a word, so an invisible character between two of them holds as well.
+- The soft hyphen, the word joiner and the Japanese `ー` stay with a word that they touch. So `ーー` and
+  `Tー` are never cut.
 - Among the fits that it finds, the writer takes the one with the fewest characters. Its lines may
   accept some of the same sentences.
 - Lines and their choices come in the order in which the list first uses them, except that an empty

@@ -14,51 +14,70 @@ const joiners = Set.of("{apostrophes}{hyphens}·\u{2060}".char_list())
 pub type Sentence { pub readonly text: Text, pub readonly can_cut: List<Bool> }
   where can_cut.size == text.size + 1
 
-// What a grapheme can be in a word. An inner sign is only part of one between two letters.
-type Role = letter | digit_or_joiner | inner_sign | outside
+// A character as a person sees it, such as a letter with its accents. It ends before byte `end`.
+data Grapheme { role: Role = :other, has_word_character: Bool = false, end: Size = 0 }
 
-// A grapheme that can be seen.
-data Seen { role: Role = :outside, end: Size = 0 }
+// What a grapheme can be in a word. That goes by its first character that can be seen.
+type Role = letter | digit_or_joiner | inner_sign | invisible | other
+
+// The graphemes that the next one may be joined to.
+data Behind {
+  adjacent: Grapheme = Grapheme {},
+  last_seen: Grapheme = Grapheme {},  // This is also `adjacent`, unless that's invisible.
+  second_last_seen: Grapheme = Grapheme {},
+}
 
 pub fn Sentence.new(text: Str) -> Sentence {
-  var can_cut = List.filled(text.size + 1, false), at = 0, follows_word = false
-  var last = Seen {}, second_last = Seen {}
-  for grapheme in unicode.graphemes(text) {
-    is_word = grapheme.chars.any(is_word_character)
-    can_cut[at] = not (follows_word and is_word)
-    follows_word = is_word
-
-    if grapheme.chars.first_where(character => not is_invisible(character)) is some(base) {
-      role = role_of(base, follows_invisible: at > last.end)
-      if word_so_far(second_last, last, role) is some(seen) {
-        for inside in seen.end..=at { can_cut[inside] = false }
-      }
-
-      second_last = last
-      last = Seen { role, end: at + grapheme.size }
+  var can_cut = List.filled(text.size + 1, false), behind = Behind {}
+  for characters in unicode.graphemes(text) {
+    start = behind.adjacent.end
+    next = Grapheme {
+      role: role_of(characters, follows_invisible: behind.adjacent.role is :invisible),
+      has_word_character: characters.chars.any(is_word_character),
+      end: start + characters.size,
     }
 
-    at += grapheme.size
+    match behind.joined_to(next) {
+      none => can_cut[start] = true
+      // The word takes in any inner sign or invisible characters on the way.
+      some(joined) => for inside in joined.end..start { can_cut[inside] = false }
+    }
+
+    behind.push(next)
   }
 
   can_cut[text.size] = true
   Sentence { text, can_cut }
 }
 
-// If the next grapheme carries a word on, this returns the one that it joins.
-fn word_so_far(second_last: Seen, last: Seen, next: Role) -> Seen? {
-  match (second_last.role, last.role, next) {
-    (_, :letter | :digit_or_joiner, :letter | :digit_or_joiner) => last
-    (:letter, :inner_sign, :letter) => second_last
+// This is the whole rule for words. It returns the furthest grapheme back that `next` is joined to,
+// or none if `next` doesn't carry a word on.
+fn Behind.joined_to(self, next: Grapheme) -> Grapheme? {
+  match (@second_last_seen.role, @last_seen.role, next.role) {
+    (:letter, :inner_sign, :letter) => @second_last_seen
+    (_, :letter | :digit_or_joiner, :letter | :digit_or_joiner) => @last_seen
+
+    // A few word characters have neither of those roles, and hold on only to what they touch. The
+    // soft hyphen is one, since it's invisible, and `ー` is another.
+    _ if @adjacent.has_word_character and next.has_word_character => @adjacent
     else => none
   }
 }
 
-fn role_of(base: Char, follows_invisible: Bool) -> Role {
+fn Behind.push(edit self, next: Grapheme) {
+  @adjacent = next
+  if next.role is :invisible { return }
+  @second_last_seen = @last_seen
+  @last_seen = next
+}
+
+fn role_of(grapheme: Str, follows_invisible: Bool) -> Role {
+  base = grapheme.chars.first_where(character => not is_invisible(character)) else return :invisible
   if base is ':' | '*' | '_' | '"' { return :inner_sign }
 
-  // Unicode gives the long vowel of Japanese no script of its own.
-  if base is 'ー' | 'ｰ' { return :outside }
+  // Unicode gives the long vowel of Japanese no script of its own, so it passes for a word
+  // character. With a letter's role it would also reach across the colon in `ユーザー:Tom`.
+  if base is 'ー' | 'ｰ' { return :other }
   if is_word_character(base) {
     return if unicode.is_letter(base) { :letter } else { :digit_or_joiner }
   }
@@ -67,7 +86,7 @@ fn role_of(base: Char, follows_invisible: Bool) -> Role {
   is_stray_accent = follows_invisible
     and unicode.category(base) is :nonspacing_mark | :spacing_mark | :enclosing_mark
     and has_spaces(unicode.script(base))
-  if is_stray_accent { :letter } else { :outside }
+  if is_stray_accent { :letter } else { :other }
 }
 
 // A word, or a space or a sign between words.

@@ -33,3 +33,18 @@ test "numbers, other signs and scripts without spaces may still be cut at a sign
   sentence = Sentence("{head}{sign}{tail}")
   expect sentence.can_cut[head.size] and sentence.can_cut[head.size + sign.size]
 }
+
+fn pieces_of(text: Str) -> List<Text> { Sentence(text).pieces().map(piece => piece.text) }
+
+test "the long vowel of Japanese holds on only to a word character that it touches" {
+  vowel = each("ー", "ｰ")
+  expect pieces_of("メ{vowel}ル") == ["メ", vowel, "ル"]
+  expect pieces_of("メ{vowel}{vowel}T") == ["メ", "{vowel}{vowel}T"]
+  expect pieces_of("{vowel}\u{200f}T") == [vowel, "\u{200f}", "T"]
+}
+
+test "just outside a word, an invisible character is part of it only if it's a joiner" {
+  joiner = each("\u{ad}", "\u{2060}")
+  expect pieces_of("{joiner}a{joiner} ") == ["{joiner}a{joiner}", " "]
+  expect pieces_of("\u{200f}a\u{200f} ") == ["\u{200f}", "a", "\u{200f}", " "]
+}
