@@ -205,6 +205,7 @@ which the mark doesn't turn down.
 | old_quiz, review | Calling the Python module, and comparing its expansions with the list |
 | writer, cover | Choosing a few lines that accept every answer, for a quiz or with a few sentences added |
 | advice, phrasebook | Trying out remedies, and which sentences may be suggested |
+| answers | An exercise's answers, as the search looks them up |
 | growth, draft | Growing one line, a choice at a time, while every combination is listed or may be suggested |
 | variation, crossing | Where two sentences differ, and new sentences made of both |
 | word_breaks, endings, notation | What a word and an ending are, and how brackets are spelled |

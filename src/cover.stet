@@ -75,7 +75,7 @@ fn unlisted(lines: [Line]) -> Set<Text> {
 // What the teacher would have to add for `lines` to be right, or none if we can't suggest that.
 fn Search.suggestions(self, lines: [Line]) -> List<Text>? {
   phrasebook = @grower.phrasebook else return []
-  suggestions = try phrasebook.suggestions(unlisted(lines).into_list(), @grower.listed)
+  suggestions = try phrasebook.suggestions(unlisted(lines).into_list(), @grower.answers.texts)
   if suggestions.size <= @max_suggestions { suggestions } else { none }
 }
 

@@ -1,5 +1,6 @@
 // One answer line in the making. It starts as a single sentence, its seed, and takes in
 // variations of the seed as choices. Positions are bytes of the seed.
+import ./answers { Answers }
 import ./notation
 import ./variation { Variation }
 import ./word_breaks { Sentence }
@@ -40,6 +41,9 @@ pub data Combinations {
   positions: List<Int> = [],  // of the listed ones
   unlisted: List<Text> = [],  // apart from those that are granted
 }
+
+// Whether a choice may be added at an opening.
+pub type Verdict = allowed(Combinations) | too_many_unlisted | cuts_a_word
 
 pub fn Draft.new(seed: Str) -> Draft { Draft { seed, groups: [], width: notation.width(seed) } }
 
@@ -112,14 +116,19 @@ pub fn Opening.has_room_for(self, variation: Variation) -> Bool {
   @room_start <= variation.start and variation.end <= @room_end
 }
 
+// Where the brackets stand once `variation` is added here. They cover it and any merged group.
+fn Opening.span_with(self, variation: Variation) -> (Size, Size) {
+  group = @merged else return (variation.start, variation.end)
+  (min(group.start, variation.start), max(group.end, variation.end))
+}
+
 // The line's width after `add`, worked out without building anything.
 pub fn Draft.width_with(self, opening: Opening, variation: Variation) -> Int {
   words = notation.width(variation.words)
   group = opening.merged else return @width + words + "[|]".size
 
   // The group grows to cover the variation, so the seed's text between them gets repeated.
-  start = min(group.start, variation.start)
-  end = max(group.end, variation.end)
+  (start, end) = opening.span_with(variation)
   group_padding = @padding_width(start, group.start, group.end, end)
   words_padding = @padding_width(start, variation.start, variation.end, end)
   opening.merged_width + (group.choices.size - 1) * group_padding + "|".size + words + words_padding
@@ -129,20 +138,15 @@ fn Draft.padding_width(self, start: Size, inner_start: Size, inner_end: Size, en
   notation.width(@seed[start..inner_start]) + notation.width(@seed[inner_end..end])
 }
 
-// The sentences that `add` would bring in. It's none if more of them are unlisted than the leeway
-// allows, or if its brackets would cut a word in a listed one, and then the choice mustn't be added
-// there. `answers` has the listed sentences, in the same order.
-pub fn Draft.combinations(
+// Goes through the sentences that `add` would bring in.
+pub fn Draft.verdict(
   self,
   opening: Opening,
   variation: Variation,
-  listed: Set<Text>,
-  answers: [Sentence],
+  answers: Answers,
   leeway: Leeway,
-) -> Combinations? {
-  start = min(opening.merged?.start else variation.start, variation.start)
-  end = max(opening.merged?.end else variation.end, variation.end)
-
+) -> Verdict {
+  (start, end) = opening.span_with(variation)
   var found = Combinations {}, sentence = ""
   for head in opening.heads {
     for tail in opening.tails {
@@ -152,24 +156,26 @@ pub fn Draft.combinations(
       sentence.add(variation.words)
       sentence.add(@seed[variation.end..opening.room_end])
       sentence.add(tail)
-      if listed.position(sentence) is some(position) {
-        // Choices can run together into a word that neither makes alone, as in `any[,|][ |]way`.
-        // Any such word that's new to the line crosses one of these two brackets.
-        open = head.size + (start - opening.room_start)
-        close = sentence.size - tail.size - (opening.room_end - end)
-        if not (answers[position].can_cut[open] and answers[position].can_cut[close]) {
-          return none
-        }
-
+      if answers.texts.position(sentence) is some(position) {
+        before = head.size + (start - opening.room_start)
+        after = tail.size + (opening.room_end - end)
+        if cuts_a_word(answers.sentences[position], before, after) { return :cuts_a_word }
         found.positions.push(position)
       } else if not leeway.granted.has(sentence) {
-        if found.unlisted.size >= leeway.spare { return none }
+        if found.unlisted.size >= leeway.spare { return :too_many_unlisted }
         found.unlisted.push(sentence)
       }
     }
   }
 
-  found
+  :allowed(found)
+}
+
+// Whether brackets that leave this many bytes of `sentence` before and after them would cut a word.
+// Choices can run together into a word that neither makes alone, as in `any[,|][ |]way`. Any such
+// word that's new to the line crosses one of the new choice's brackets, so only those are tried.
+fn cuts_a_word(sentence: Sentence, before: Size, after: Size) -> Bool {
+  not (sentence.can_cut[before] and sentence.can_cut[sentence.text.size - after])
 }
 
 pub fn Draft.add(edit self, opening: Opening, variation: Variation) {
@@ -181,8 +187,7 @@ pub fn Draft.add(edit self, opening: Opening, variation: Variation) {
     choices: [@seed[variation.start..variation.end]],
   }
 
-  start = min(group.start, variation.start)
-  end = max(group.end, variation.end)
+  (start, end) = opening.span_with(variation)
   var choices =
     group.choices.map(choice => { "{@seed[start..group.start]}{choice}{@seed[group.end..end]}" })
 

@@ -4,12 +4,12 @@ import ./word_breaks { Sentence }
 
 // Each allowed way to make the draft accept `sentence` too.
 fn extensions(draft: Draft, sentence: Str, listed: Set<Text>) -> List<Draft> {
-  answers = listed.map(answer => Sentence(answer))
+  answers = Answers(listed)
   var drafts = List<Draft>()
   for variation in variations(Sentence(draft.seed), Sentence(sentence)) {
     for opening in draft.openings(1000) {
       if not opening.has_room_for(variation) { continue }
-      if draft.combinations(opening, variation, listed, answers, Leeway {}) is none { continue }
+      if draft.verdict(opening, variation, answers, Leeway {}) is not :allowed(_) { continue }
 
       var extended = copy draft
       extended.add(opening, variation)
@@ -34,6 +34,18 @@ test "choices may be separate if every combination is listed" {
 
 test "choices stay together if one combination is missing" {
   expect third_added(["a dog", "a cat", "my dog"]) == ["[a dog|a cat|my dog]"]
+}
+
+test "a choice that isn't allowed says why" {
+  var draft = Draft("any, way")
+  draft.add(draft.openings(80)[0], Variation { start: 3, end: 4, words: "" })
+  apart = draft.openings(80).last() else panic("the line has room")
+  no_space = Variation { start: 4, end: 5, words: "" }
+
+  var listed = Set.of(draft.sentences() + ["any,way"])
+  expect draft.verdict(apart, no_space, Answers(listed), Leeway {}) is :too_many_unlisted
+  listed.put("anyway")
+  expect draft.verdict(apart, no_space, Answers(listed), Leeway {}) is :cuts_a_word
 }
 
 table Word | text: Str {

@@ -1,5 +1,6 @@
 // Grows one line from one answer, by adding the best choice again and again until none is left.
 import random { Rng }
+import ./answers { Answers }
 import ./crossing { draw_crossings }
 import ./draft { Combinations, Draft, Leeway, Opening }
 import ./endings { ending }
@@ -22,8 +23,7 @@ pub data Goal {
 }
 
 pub type Grower {
-  pub readonly listed: Set<Text>,
-  sentences: List<Sentence>,
+  pub readonly answers: Answers,
   max_width: Int,
   pub readonly phrasebook: Phrasebook?,  // which unlisted sentences a leeway may be spent on
   pub readonly work: Int = 0,  // a count of steps, which unlike time is the same on every machine
@@ -33,15 +33,15 @@ data Candidate { answer: Int, variation: Variation }
 data Move { opening: Int, variation: Variation, gained: Combinations, score: F64 }
 
 pub fn Grower.new(listed: Set<Text>, max_width: Int, phrasebook: Phrasebook? = none) -> Grower {
-  Grower { listed, sentences: listed.map(answer => Sentence(answer)), max_width, phrasebook }
+  Grower { answers: Answers(listed), max_width, phrasebook }
 }
 
 pub fn Grower.grow(edit self, take goal: Goal, edit rng: Rng) -> Line {
   crossing = @crossing(goal, edit rng)
   if crossing is some(sentence) { goal.leeway.grant([sentence.text]) }
-  seed = crossing else @sentences[goal.seed]
+  seed = crossing else @answers.sentences[goal.seed]
   var draft = Draft(seed.text)
-  var is_accepted = List.filled(@listed.size, false)
+  var is_accepted = List.filled(@answers.size(), false)
   is_accepted[goal.seed] = crossing is none
 
   var candidates = @candidates(seed)
@@ -66,11 +66,11 @@ pub fn Grower.grow(edit self, take goal: Goal, edit rng: Rng) -> Line {
 
   var unlisted = List<Text>()
   if not goal.leeway.granted.is_empty() {
-    unlisted = draft.sentences().filter(sentence => not @listed.has(sentence))
+    unlisted = draft.sentences().filter(sentence => not @answers.has(sentence))
   }
 
   draft.tidy_spaces()
-  Line { text: draft.written(@listed), accepts, unlisted }
+  Line { text: draft.written(@answers.texts), accepts, unlisted }
 }
 
 // A line only finds the choices that turn its seed into an answer. If a few combinations are
@@ -78,9 +78,13 @@ pub fn Grower.grow(edit self, take goal: Goal, edit rng: Rng) -> Line {
 fn Grower.crossing(self, goal: Goal, edit rng: Rng) -> Sentence? {
   partner = try goal.partners.first()
   if goal.leeway.spare == 0 or rng.chance(0.5) { return none }
-  crossings =
-    draw_crossings(@sentences[goal.seed], @sentences[partner], crossings_per_partner, edit rng)
-  text = try rng.choice(crossings.filter(crossing => not @listed.has(crossing)))
+  crossings = draw_crossings(
+    @answers.sentences[goal.seed],
+    @answers.sentences[partner],
+    crossings_per_partner,
+    edit rng,
+  )
+  text = try rng.choice(crossings.filter(crossing => not @answers.has(crossing)))
   if @may_suggest(text) { Sentence(text) } else { none }
 }
 
@@ -105,9 +109,10 @@ fn Grower.best_move(
       if not opening.has_room_for(candidate.variation) { continue }
       width = draft.width_with(opening, candidate.variation)
       if width > @max_width { continue }
-      var gained = draft.combinations(
-        opening, candidate.variation, @listed, @sentences, goal.leeway,
-      ) else continue
+      var gained = match draft.verdict(opening, candidate.variation, @answers, goal.leeway) {
+        :allowed(combinations) => combinations
+        :too_many_unlisted | :cuts_a_word => continue
+      }
 
       is_possible = true
       @work += gained.positions.size + gained.unlisted.size
@@ -140,7 +145,7 @@ fn Grower.stop_move(
   if ending(seed.text) != "" { return none }
   sentences = draft.sentences()
   if sentences.has("{seed.text}{stop}") { return none }
-  if sentences.all(sentence => @listed.has(sentence) or ending(sentence) != "") { return none }
+  if sentences.all(sentence => @answers.has(sentence) or ending(sentence) != "") { return none }
 
   variation = Variation { start: seed.text.size, end: seed.text.size, words: stop }
   index = try openings.find_min_by(opening => {
@@ -148,7 +153,7 @@ fn Grower.stop_move(
   })
 
   if draft.width_with(openings[index], variation) > @max_width { return none }
-  gained = try draft.combinations(openings[index], variation, @listed, @sentences, leeway)
+  :allowed(gained) = draft.verdict(openings[index], variation, @answers, leeway) else return none
   if not gained.unlisted.all(sentence => @may_suggest(sentence)) { return none }
 
   Move { opening: index, variation, gained, score: 0.0 }
@@ -160,7 +165,7 @@ fn Grower.may_suggest(self, sentence: Str) -> Bool {
 
 fn Grower.candidates(self, seed: Sentence) -> List<Candidate> {
   var candidates = List<Candidate>()
-  for answer, sentence in @sentences {
+  for answer, sentence in @answers.sentences {
     for variation in variations(seed, sentence) { candidates.push(Candidate { answer, variation }) }
   }
 
@@ -169,11 +174,11 @@ fn Grower.candidates(self, seed: Sentence) -> List<Candidate> {
 
 // An answer that differs from the seed in several places may have a choice that none has by itself.
 fn Grower.crossed_candidates(self, seed: Sentence, answer: Int, edit rng: Rng) -> List<Candidate> {
-  partner = @sentences[answer]
+  partner = @answers.sentences[answer]
   crossings = draw_crossings(seed, partner, crossings_per_partner / 2, edit rng)
     + draw_crossings(partner, seed, crossings_per_partner / 2, edit rng)
   crossings
-    .filter(crossing => not @listed.has(crossing))
+    .filter(crossing => not @answers.has(crossing))
     .flat_map(crossing => variations(seed, Sentence(crossing)))
     .map(variation => Candidate { answer, variation })
 }
@@ -188,4 +193,6 @@ fn Grower.merit(self, goal: Goal, gained: Combinations, cost: Int) -> F64? {
 }
 
 // The characters that an answer takes on a line of its own, with the line break.
-fn Grower.size_alone(self, answer: Int) -> Int { notation.width(@listed.key_at(answer)) + 1 }
+fn Grower.size_alone(self, answer: Int) -> Int {
+  notation.width(@answers.sentences[answer].text) + 1
+}
