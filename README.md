@@ -204,7 +204,8 @@ which the mark doesn't turn down.
 | characters | Which characters are invisible |
 | old_quiz, review | Calling the Python module, and comparing its expansions with the list |
 | writer, cover | Choosing a few lines that accept every answer, for a quiz or with a few sentences added |
-| advice, phrasebook | Trying out remedies, and which sentences may be suggested |
+| advice, advice_review | Trying out remedies, and the proved check of suggestions |
+| phrasebook | Which sentences the search may suggest |
 | answers | An exercise's answers, as the search looks them up |
 | growth, draft | Growing one line, a choice at a time, while every combination is listed or may be suggested |
 | variation, crossing | Where two sentences differ, and new sentences made of both |

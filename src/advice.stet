@@ -1,17 +1,14 @@
 // Says how to make a reported exercise fit. The writer's search is a heuristic, so nothing here
 // predicts what it will do: each remedy is tried out, just as the teacher's next run would try it.
+import ./advice_review { ends_as_required, is_marked_without_stop, max_additions }
 import ./answer_list { Listed }
 import ./cover
-import ./endings { ending }
-import ./full_stop
 import ./marks
 import ./notation
 import ./old_quiz { Exercise }
 import ./phrasebook { Phrasebook }
 import ./review { Limit, Limits }
 import ./writer
-
-const max_additions = 10
 
 // Three remedies, of which any one is enough. Each is none if it wasn't found.
 pub data Advice { max_lines: Limit?, max_width: Limit?, additions: List<Text>? }
@@ -84,20 +81,6 @@ pub fn find(listed: Listed, limits: Limits) -> Advice? {
 spec fn is_extended(tried: Exercise, listed: Listed, additions: [Text]) -> Bool {
   tried.prompt == listed.exercise.prompt
     and tried.answers == listed.final_stop.counted(listed.exercise.answers + additions)
-}
-
-spec fn is_marked_without_stop(sentence: Text, listed: Listed) -> Bool {
-  listed.final_stop is :optional
-    and full_stop.without_stop(sentence) is some(bare)
-    and marks.is_marked(bare, listed.wrong)
-}
-
-spec fn ends_as_required(sentence: Text, listed: Listed) -> Bool {
-  typed = listed.exercise.answers
-  if listed.final_stop is :required { return true }
-  if every answer in typed { full_stop.without_stop(answer) is none } { return true }
-
-  ending(sentence) != "" and any answer in typed { ending(answer) == ending(sentence) }
 }
 
 fn is_written(exercise: Exercise, limits: Limits) -> Bool {
@@ -185,37 +168,13 @@ fn fewest_additions(listed: Listed, limits: Limits) -> List<Text>? {
   for proposal in reverse proposals {
     // The order of the answers steers the writer, so they're tried in the order that's printed.
     additions = proposal.sorted()
-    if may_suggest(additions, listed) and is_written(with_added(listed, additions), limits) {
+    if advice_review.approves(additions, listed)
+        and is_written(with_added(listed, additions).accepted(), limits) {
       return without_needless(additions, listed, limits)
     }
   }
 
   none
-}
-
-// The search keeps to these rules too, but it isn't proved.
-fn may_suggest(additions: [Text], listed: Listed) -> Bool {
-  claim if result {
-    1 <= additions.size <= 10 and every sentence in additions {
-      not marks.is_marked(sentence, listed.wrong)
-        and not is_marked_without_stop(sentence, listed)
-        and not listed.accepted().answers.has(sentence)
-        and ends_as_required(sentence, listed)
-    }
-  }
-
-  if phrasebook.required_endings(listed.exercise.answers, listed.final_stop) is some(endings)
-      and not additions.all(sentence => endings.has(ending(sentence))) {
-    return false
-  }
-
-  answers = listed.accepted().answers
-  wrong = marks.keys(listed.wrong)
-  1 <= additions.size <= max_additions
-    and listed.final_stop.accepted(additions).all(sentence => not wrong.has(marks.key(sentence)))
-    and additions.all(
-      sentence => not answers.has(sentence) and answer_list.reads_as_answer(sentence)
-    )
 }
 
 // Dropping one sentence can make another needless, so after each drop they're all tried again.
@@ -235,7 +194,7 @@ fn without_needless(take additions: List<Text>, listed: Listed, limits: Limits) 
     }
 
     fewer = additions[..index] + additions[index + 1..]
-    if is_written(with_added(listed, fewer), limits) {
+    if is_written(with_added(listed, fewer).accepted(), limits) {
       additions = fewer
       index = 0
     } else {
@@ -246,9 +205,11 @@ fn without_needless(take additions: List<Text>, listed: Listed, limits: Limits) 
   additions
 }
 
-fn with_added(listed: Listed, additions: [Text]) -> Exercise {
-  answers = listed.final_stop.accepted(listed.exercise.answers + additions)
-  Exercise { prompt: listed.exercise.prompt, answers }
+// The exercise once the teacher has pasted `additions` below its answers.
+fn with_added(listed: Listed, additions: [Text]) -> Listed {
+  var extended = copy listed
+  extended.exercise.answers.extend(additions)
+  extended
 }
 
 pub fn write(listed: Listed, advice: Advice) -> Text {

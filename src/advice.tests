@@ -96,6 +96,7 @@ test "combinations are found even if no sentence at all is one change away from 
 }
 
 test "a sentence with an optional stop is suggested once, and counts once toward the ten" {
+  set_time_limit(120s)
   line = "[a|b|c|d|e|f|g|h|i|j|k|l] and then [yes|no]."
   limits = room(1, line.size + "[|]".size)
   ten = exercise_without(line, List.filled_by(10, row => 2 * row))

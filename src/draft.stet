@@ -9,7 +9,7 @@ import ./word_breaks { Sentence }
 data Group { start: Size, end: Size, choices: List<Text> }
 
 // The groups are in order and don't overlap. `width` is that of the line once it's written.
-pub type Draft { seed: Text, groups: List<Group>, pub readonly width: Int }
+pub type Draft { pub readonly seed: Text, groups: List<Group>, pub readonly width: Int }
 
 // A place for one more choice: a single group that replaces `groups[first..last]`. If that's no
 // groups, the choice is separate from all the others. If it's several, they become one, which is

@@ -3,7 +3,6 @@ import random { Rng }
 import ./answers { Answers }
 import ./crossing { draw_crossings }
 import ./draft { Combinations, Draft, Leeway, Opening }
-import ./endings { ending }
 import ./notation
 import ./phrasebook { Phrasebook }
 import ./variation { Variation, variations }
@@ -53,7 +52,7 @@ pub fn Grower.grow(edit self, take goal: Goal, edit rng: Rng) -> Line {
   loop {
     openings = draft.openings(@max_width)
     best = @best_move(draft, openings, edit candidates, is_accepted, goal, edit rng)
-    move = (best else @stop_move(seed, draft, openings, goal.leeway)) else break
+    move = (best else @stop_move(draft, openings, goal.leeway)) else break
     draft.add(openings[move.opening], move.variation)
     for answer in move.gained.positions { is_accepted[answer] = true }
     goal.leeway.grant(move.gained.unlisted)
@@ -85,7 +84,7 @@ fn Grower.crossing(self, goal: Goal, edit rng: Rng) -> Sentence? {
     edit rng,
   )
   text = try rng.choice(crossings.filter(crossing => not @answers.has(crossing)))
-  if @may_suggest(text) { Sentence(text) } else { none }
+  if @is_in_phrasebook([text]) { Sentence(text) } else { none }
 }
 
 // Also drops the candidates that can't be added anywhere. A line only gains width and combinations,
@@ -122,7 +121,7 @@ fn Grower.best_move(
       // The noise lets a later attempt from the same seed take another path.
       score = merit * (1.0 + rng.float())
       if best is some(rival) and rival.score >= score { continue }
-      if not gained.unlisted.all(sentence => @may_suggest(sentence)) { continue }
+      if not @is_in_phrasebook(gained.unlisted) { continue }
       best = Move { opening: index, variation: candidate.variation, gained, score }
     }
 
@@ -134,33 +133,23 @@ fn Grower.best_move(
 
 // A sentence that has no ending can only be suggested with a stop. If no answer in the line has
 // one, that choice gains no answer, so `best_move` never makes it.
-fn Grower.stop_move(
-  self,
-  seed: Sentence,
-  draft: Draft,
-  openings: [Opening],
-  leeway: Leeway,
-) -> Move? {
-  stop = try @phrasebook?.stop
-  if ending(seed.text) != "" { return none }
-  sentences = draft.sentences()
-  if sentences.has("{seed.text}{stop}") { return none }
-  if sentences.all(sentence => @answers.has(sentence) or ending(sentence) != "") { return none }
-
-  variation = Variation { start: seed.text.size, end: seed.text.size, words: stop }
+fn Grower.stop_move(self, draft: Draft, openings: [Opening], leeway: Leeway) -> Move? {
+  stop = try @phrasebook?.missing_stop(draft, @answers.texts)
+  variation = Variation { start: draft.seed.size, end: draft.seed.size, words: stop }
   index = try openings.find_min_by(opening => {
     (not opening.has_room_for(variation), draft.width_with(opening, variation))
   })
 
   if draft.width_with(openings[index], variation) > @max_width { return none }
   :allowed(gained) = draft.verdict(openings[index], variation, @answers, leeway) else return none
-  if not gained.unlisted.all(sentence => @may_suggest(sentence)) { return none }
+  if not @is_in_phrasebook(gained.unlisted) { return none }
 
   Move { opening: index, variation, gained, score: 0.0 }
 }
 
-fn Grower.may_suggest(self, sentence: Str) -> Bool {
-  @phrasebook is some(phrasebook) and phrasebook.allows(sentence)
+// A quiz has no phrasebook, so its lines may accept nothing that's unlisted.
+fn Grower.is_in_phrasebook(self, unlisted: [Text]) -> Bool {
+  unlisted.all(sentence => @phrasebook is some(phrasebook) and phrasebook.allows(sentence))
 }
 
 fn Grower.candidates(self, seed: Sentence) -> List<Candidate> {
