@@ -16,6 +16,23 @@ pub data Effort {
   work_to_shorten: Int = 5_000_000,
 }
 
+// These numbers vary the attempts, and no rule depends on their exact values. But changing one
+// changes what the search finds, so run test/large_lists.py and test/dropped_answers.py afterward.
+
+// Lines can only trade answers if they're dropped together. Dropping more would throw away most of
+// what was found, at the usual limit of four.
+const max_dropped_lines = 3
+
+// Thrifty lines make a shorter quiz, but a tight limit needs the others, so both are tried as
+// often.
+const thrifty_chance = 0.5
+
+// Crossing the seed with other answers, its partners, finds choices that no answer has by itself.
+// That's slow and most lines don't need it, so only some lines of advice do it, with a few
+// partners.
+const partner_chance = 0.3
+const max_partners = 3
+
 type Search {
   grower: Grower,
   max_lines: Int,
@@ -120,10 +137,10 @@ fn Search.bulk(self, lines: [Line]) -> (Int, Int, Int)? {
   ((try @suggestions(lines)).size, lines.sum(line => line.text.char_count() + 1), lines.size)
 }
 
-// Drops up to three lines, and grows others until nothing is missing or no line is left.
+// Drops a few lines, and grows others until nothing is missing or no line is left.
 fn Search.regrow(edit self, lines: [Line]) -> List<Line> {
   var attempt = copy lines
-  for _ in 0..min(attempt.size, 1 + @rng.below(3)) {
+  for _ in 0..min(attempt.size, 1 + @rng.below(max_dropped_lines)) {
     _ = attempt.swap_remove(@rng.below(attempt.size))
   }
 
@@ -132,9 +149,15 @@ fn Search.regrow(edit self, lines: [Line]) -> List<Line> {
     seed = @rng.choice(missing) else break
     var worth = List.filled(@weights.size, 0)
     for answer in missing { worth[answer] = @weights[answer] }
-    var goal = Goal { seed, worth, is_thrifty: @rng.chance(0.5), leeway: @leeway(attempt) }
-    if goal.leeway.spare > 0 and @rng.chance(0.3) {
-      goal.partners = @rng.sample(missing, min(missing.size, 3))
+    var goal = Goal {
+      seed,
+      worth,
+      is_thrifty: @rng.chance(thrifty_chance),
+      leeway: @leeway(attempt),
+    }
+
+    if goal.leeway.spare > 0 and @rng.chance(partner_chance) {
+      goal.partners = @rng.sample(missing, min(missing.size, max_partners))
     }
 
     attempt.push(@grower.grow(goal, edit @rng))
