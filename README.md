@@ -198,7 +198,8 @@ which the mark doesn't turn down.
 ## The code
 | In src/ | Job |
 |-|-|
-| main, answer_list | The command, and reading and writing the teacher's list |
+| main, report | The command, and the report on an exercise that doesn't fit |
+| answer_list | Reading the teacher's list |
 | full_stop | What an answer counts as when its final stop is optional |
 | marks | When a mark names a sentence |
 | characters | Which characters are invisible |

@@ -314,22 +314,3 @@ fn is_quoted_prompt_or_mark(line: Str) -> Bool {
 }
 
 fn visible_part(line: Str) -> Str { unicode.trim_where(line, is_blank) }
-
-// An exercise as the teacher would list it, with a blank line to end it.
-pub spec fn listing(listed: Listed) -> [u8] {
-  "? ".bytes
-    + listed.exercise.prompt.bytes
-    + ['\n']
-    + listed.exercise.answers.flat_map(answer => answer.bytes + ['\n'])
-    + listed.wrong.flat_map(sentence => "! ".bytes + sentence.bytes + ['\n'])
-    + ['\n']
-}
-
-pub fn write(listed: Listed) -> Text {
-  claim result.bytes == listing(listed)
-
-  var list = "? {listed.exercise.prompt}\n"
-  for answer in listed.exercise.answers { list.add("{answer}\n") }
-  for sentence in listed.wrong { list.add("! {sentence}\n") }
-  list + "\n"
-}

@@ -1,4 +1,5 @@
 import ./old_quiz { Exercise }
+import ./report
 
 fn exercises_in(list: Str) -> List<Exercise> { parse(list).map(listed => listed.exercise) }
 
@@ -142,7 +143,8 @@ fn contents(exercises: [Listed]) -> List<(Exercise, List<Text>)> {
 
 test "an exercise that was read can be written and read again" (prompt: Text, lines: List<Text>) {
   exercises = parse("? {prompt}\n" + lines.join("\n")) catch InvalidList { .. } { return }
-  expect contents(parse(exercises.map(listed => write(listed)).join(""))) == contents(exercises)
+  expect contents(parse(exercises.map(listed => report.write_exercise(listed)).join("")))
+    == contents(exercises)
 }
 
 test "a mark names a wrong sentence for its own exercise, wherever it is among the answers" {

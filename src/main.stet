@@ -10,6 +10,7 @@ import ./advice
 import ./answer_list { InvalidList, Listed }
 import ./full_stop { FinalStop }
 import ./old_quiz { Exercise }
+import ./report
 import ./review { Defect, Limit, Limits }
 import ./writer { Unfit }
 
@@ -59,38 +60,17 @@ fn read_list(file: cli.File?, final_stop: FinalStop) -> List<Listed> {
   answer_list.parse(bytes.utf8() else fail NotUtf8 {}, final_stop)
 }
 
-fn explain_unfit(unfit: Unfit, limits: Limits) -> Text {
-  width = limits.max_width.with_noun("character", "characters")
-  match unfit {
-    :answer_too_long(answer) => "this answer alone takes more than {width}: {answer}"
-    :no_way_found =>
-      "found no way to fit the answers in {limits.max_lines.with_noun("line", "lines")} of {width}"
-  }
-}
-
-fn explain_defect(defect: Defect) -> Text {
-  "because of a bug in this program, " + match defect {
-    :over_limits => "its lines exceed the limits"
-    :unreadable(message) => "the old reader refuses it: {message}"
-    :other_prompt => "the old reader doesn't find just this prompt"
-    :other_answers(difference) => "the old reader finds other answers"
-      + difference.missing.map(sentence => "\n  missing: {sentence}").join("")
-      + difference.extra.map(sentence => "\n  extra: {sentence}").join("")
-  }
-}
-
 // Gives the exercise back in the list's own format, so that the teacher can rework it. Returns
 // false if the report couldn't be written.
 fn report_exercise(listed: Listed, reason: Str) -> Bool {
   claim result == Stderr.write returned :done
   claim Stderr.write.calls.size == 1
-  claim any Stderr.write(report) returned _ {
-    report
-      == "fold-answers: not written: ".bytes + reason.bytes + ['\n'] + answer_list.listing(listed)
+  claim any Stderr.write(written) returned _ {
+    written == "fold-answers: not written: ".bytes + reason.bytes + ['\n'] + report.listing(listed)
   }
 
   // io.print_error would spell out some characters, such as the direction marks in Hebrew text.
-  Stderr.write("fold-answers: not written: {reason}\n{answer_list.write(listed)}") is :done
+  Stderr.write("fold-answers: not written: {reason}\n{report.write_exercise(listed)}") is :done
 }
 
 data Outcome { texts: List<Text> = [], is_report_lost: Bool = false }
@@ -121,8 +101,8 @@ fn write_or_report(exercises: [Listed], limits: Limits) -> Outcome {
   for listed in exercises {
     text = writer.approved_text(listed.accepted(), limits) catch e {
       reason = match e {
-        Unfit(unfit) => explain_unfit(unfit, limits)
-        Defect(defect) => explain_defect(defect)
+        Unfit(unfit) => report.explain_unfit(unfit, limits)
+        Defect(defect) => report.explain_defect(defect)
       }
 
       if not report_exercise(listed, reason) { outcome.is_report_lost = true }
