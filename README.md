@@ -199,7 +199,8 @@ which the mark doesn't turn down.
 | In src/ | Job |
 |-|-|
 | main, report | The command, and the report on an exercise that doesn't fit |
-| answer_list | Reading the teacher's list |
+| answer_list | Grouping the lines of the teacher's list into exercises |
+| list_lines, list_problem | What each line is, and why a list is refused |
 | full_stop | What an answer counts as when its final stop is optional |
 | marks | When a mark names a sentence |
 | characters | Which characters are invisible |

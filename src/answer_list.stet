@@ -1,35 +1,12 @@
-// Reads and writes the teacher's list. Each exercise is a prompt after a question mark, and then
+// Reads the teacher's list. Each exercise is a prompt after a question mark, and then
 // its accepted sentences, one on each line. Among them, a mark such as `! I has a car.` names a
 // sentence that's wrong. Brackets mean nothing here.
 import unicode
-import ./characters { is_blank, is_invisible }
 import ./full_stop { FinalStop }
+import ./list_lines { Line, is_well_formed, texts, trimmed, trimmed_lines }
+import ./list_problem { InvalidList }
 import ./marks
 import ./old_quiz { Exercise }
-
-pub table Problem     | message: Str {
-  no_prompt           | "this sentence isn't below a prompt; start each exercise with a ? line"
-  empty_prompt        | "the prompt is empty"
-  no_answers          | "the exercise has no answers"
-  carriage_return     | "there's a carriage return inside the line"
-  other_break         | "there's a soft line break or a page break inside the line; use a plain line break"
-  byte_order_mark     | "there's a byte-order mark inside the line; end each list with a line break"
-  disguised           | "this looks like a prompt or a blank line, but starts with an invisible mark"
-  other_question_mark | "this looks like a prompt, but its question mark isn't the plain ?"
-  stray_mark          | "this ! line isn't in an exercise; put it among the exercise's answers"
-  disguised_mark      | "this looks like a ! line, but starts with an invisible character"
-  lookalike_mark      | "this looks like a ! line, but doesn't start with the plain ! and a plain space"
-  quoted              | "this looks like a prompt or a ! line, but is in quotation marks"
-  only_marks          | "the exercise has no answers, only sentences that are marked wrong"
-  listed_and_wrong    | "this sentence is both listed as an answer and marked wrong"
-  optional_and_wrong  | "this sentence is both accepted without its full stop and marked wrong"
-}
-
-// Every other sign that Unicode calls a question mark, apart from those that open a sentence, as ¿.
-const other_question_marks = "\u{37e}\u{55e}\u{61f}\u{1367}\u{1945}\u{2047}\u{2049}\u{2753}\u{2754}"
-  + "\u{2cfa}\u{2cfb}\u{2e2e}\u{2e54}\u{a60f}\u{a6f7}\u{fe16}\u{fe56}\u{ff1f}\u{11143}\u{1fbc4}"
-
-pub data InvalidList { line_number: Int, problem: Problem }
 
 // An exercise as the list has it.
 pub data Listed {
@@ -65,7 +42,7 @@ pub fn parse(list: Str, final_stop: FinalStop = :required) -> List<Listed> {
         and every listed in grouped { listed.final_stop == final_stop and is_consistent(listed) }
     })
 
-  lines = trimmed_lines(list)
+  lines = list_lines.read(list)
   exercises = group_lines(lines, final_stop)
   for listed in exercises { check_marks(listed, lines) }
   exercises
@@ -75,17 +52,6 @@ pub fn parse(list: Str, final_stop: FinalStop = :required) -> List<Listed> {
 pub fn reads_as_answer(sentence: Str) -> Bool {
   exercises = parse("? prompt\n{sentence}\n") catch _ { return false }
   exercises is [listed] and listed.exercise.answers is [answer] and answer == sentence
-}
-
-fn trimmed_lines(list: Str) -> List<Str> { list.lines().map(line => trimmed(line)) }
-
-// Any line may have a byte-order mark, since lists that are joined end to end each bring their own.
-fn trimmed(line: Str) -> Str {
-  unicode.trim_where(line, character => character.is_space() or character == '\u{feff}')
-}
-
-spec fn answers_in(lines: [Str]) -> [Text] {
-  lines.filter(line => is_sentence(line) and not line.starts_with("! ")).map(line => "{line}")
 }
 
 spec fn prompt_line_numbers(lines: [Str]) -> [Int] {
@@ -131,62 +97,26 @@ pub spec fn is_consistent(listed: Listed) -> Bool {
     and every answer in listed.accepted().answers { not marks.is_marked(answer, listed.wrong) }
 }
 
-spec fn is_sentence(line: Str) -> Bool { line != "" and not line.starts_with("?") }
-
-spec fn is_well_formed(lines: [Str]) -> Bool {
-  every index in 0..lines.size { is_in_place(lines, index) }
-}
-
-spec fn is_in_place(lines: [Str], index: Int) -> Bool {
-  line = lines.get(index) else return false
-  if line.has('\r') or line.contains("\u{feff}") { return false }
-  if line.chars.any(is_other_break) or starts_with_other_mark(line) { return false }
-  if visible_part(line).starts_with("! ") and not line.starts_with("! ") { return false }
-  if is_lookalike_mark(line) or is_quoted_prompt_or_mark(line) { return false }
-  if line.starts_with("?") {
-    return line != "?" and index + 1 < lines.size and is_sentence(lines[index + 1])
-  }
-
-  line == "" or (index > 0 and lines[index - 1] != "" and is_sentence(visible_part(line)))
-}
-
-fn group_lines(lines: [Str], final_stop: FinalStop) -> List<Listed> {
-  claim if succeeds { is_grouping(result, lines) }
-  claim if succeeds {
-    result.map(listed => listed.line_number) == prompt_line_numbers(lines)
-  }
-
-  claim succeeds == is_well_formed(lines)
-  claim if succeeds {
-    every listed in result { listed.final_stop == final_stop }
-  }
-
-  // No line is lost or made up: each is blank, a prompt, a mark or an answer.
-  claim if succeeds { result.size == lines.count(line => line.starts_with("?")) }
-  claim if succeeds {
-    result.flat_map(listed => listed.exercise.answers) == answers_in(lines)
-  }
+fn group_lines(lines: [Line], final_stop: FinalStop) -> List<Listed> {
+  claim is_grouping(result, texts(lines))
+  claim result.map(listed => listed.line_number) == prompt_line_numbers(texts(lines))
+  claim every listed in result { listed.final_stop == final_stop }
 
   var exercises = List<Listed>()
   for index, line in lines {
-    invariant exercises.size == lines[..index].count(earlier => earlier.starts_with("?"))
-    invariant exercises.flat_map(listed => listed.exercise.answers) == answers_in(lines[..index])
-    invariant entries_of(exercises, false) == entries_in(lines[..index], false)
-    invariant entries_of(exercises, true) == entries_in(lines[..index], true)
-    invariant exercises.map(listed => listed.line_number) == prompt_line_numbers(lines[..index])
-    invariant every earlier in 0..index { is_in_place(lines, earlier) }
+    invariant entries_of(exercises, false) == entries_in(texts(lines)[..index], false)
+    invariant entries_of(exercises, true) == entries_in(texts(lines)[..index], true)
+    invariant exercises.map(listed => listed.line_number)
+      == prompt_line_numbers(texts(lines)[..index])
 
-    if problem_at(lines, index) is some(problem) {
-      fail InvalidList { line_number: index + 1, problem }
-    }
-
-    if is_prompt(line) {
-      exercise = Exercise { prompt: unicode.trim(line.trim_prefix("?")), answers: [] }
-      exercises.push(Listed { line_number: index + 1, exercise, final_stop })
-    } else if is_mark(line) {
-      add_sentence(edit exercises, marked_sentence(line), is_wrong: true)
-    } else if is_answer_or_mark(line) {
-      add_sentence(edit exercises, line, is_wrong: false)
+    match line.kind {
+      :blank => {}
+      :prompt => {
+        exercise = Exercise { prompt: line.content(), answers: [] }
+        exercises.push(Listed { line_number: index + 1, exercise, final_stop })
+      }
+      :mark => add_sentence(edit exercises, line.content(), is_wrong: true)
+      :answer => add_sentence(edit exercises, line.content(), is_wrong: false)
     }
   }
 
@@ -201,9 +131,6 @@ fn add_sentence(edit exercises: List<Listed>, sentence: Str, is_wrong: Bool) {
   claim entries_of(exercises, is_wrong)
     == entries_of(old exercises, is_wrong) + [Entry.sentence(sentence.bytes)]
   claim entries_of(exercises, not is_wrong) == entries_of(old exercises, not is_wrong)
-  claim exercises.flat_map(listed => listed.exercise.answers)
-    == (old exercises).flat_map(listed => listed.exercise.answers)
-      + if is_wrong { [] } else { ["{sentence}"] }
 
   last = exercises.size - 1
   if is_wrong {
@@ -213,7 +140,7 @@ fn add_sentence(edit exercises: List<Listed>, sentence: Str, is_wrong: Bool) {
   }
 }
 
-fn check_marks(listed: Listed, lines: [Str]) {
+fn check_marks(listed: Listed, lines: [Line]) {
   claim succeeds == is_consistent(listed)
 
   if listed.exercise.answers.is_empty() {
@@ -228,19 +155,19 @@ fn check_marks(listed: Listed, lines: [Str]) {
 }
 
 // Names the first line below the prompt that marks an answer above it, or the reverse.
-fn first_contradiction(listed: Listed, lines: [Str]) -> InvalidList {
+fn first_contradiction(listed: Listed, lines: [Line]) -> InvalidList {
   var is_wrong = Map<Text, Bool>()
   for index in listed.line_number..lines.size {
     line = lines[index]
-    sentences: List<Text> = if is_mark(line) {
-      [marked_sentence(line)]
+    sentences: List<Text> = if line.kind is :mark {
+      [line.content()]
     } else {
-      listed.final_stop.accepted([line])
+      listed.final_stop.accepted([line.content()])
     }
 
     for sentence in sentences {
       key = marks.key(sentence)
-      if is_wrong.get_or_insert(key, is_mark(line)) == is_mark(line) { continue }
+      if is_wrong.get_or_insert(key, line.kind == :mark) == (line.kind == :mark) { continue }
       is_typed = marks.keys(listed.exercise.answers).has(key)
       return InvalidList {
         line_number: index + 1,
@@ -251,66 +178,3 @@ fn first_contradiction(listed: Listed, lines: [Str]) -> InvalidList {
 
   panic("the exercise has a contradiction")
 }
-
-fn is_prompt(line: Str) -> Bool { line.starts_with("?") }
-fn is_mark(line: Str) -> Bool { line.starts_with("! ") }
-fn is_answer_or_mark(line: Str) -> Bool { not line.is_empty() and not is_prompt(line) }
-fn marked_sentence(mark: Str) -> Str { trimmed(mark.trim_prefix("! ")) }
-
-fn problem_at(lines: [Str], index: Size) -> Problem? {
-  claim (result is none) == is_in_place(lines, index)
-
-  line = lines[index]
-  if line.has('\r') { return :carriage_return }
-  if line.chars.any(is_other_break) { return :other_break }
-  if line.contains("\u{feff}") { return :byte_order_mark }
-  if starts_with_other_mark(line) { return :other_question_mark }
-  if is_quoted_prompt_or_mark(line) { return :quoted }
-  if line == "?" { return :empty_prompt }
-  if is_prompt(line) and not (lines.get(index + 1) is some(next) and is_answer_or_mark(next)) {
-    return :no_answers
-  }
-
-  // A blank line ends an exercise. Otherwise a prompt whose question mark was forgotten would
-  // become an accepted answer of the exercise above it.
-  if is_answer_or_mark(line) and (index == 0 or lines[index - 1].is_empty()) {
-    return if is_mark(line) { :stray_mark } else { :no_prompt }
-  }
-
-  // The same would happen below a prompt or a blank line that only looks like one, as when an
-  // editor for Hebrew or Arabic starts each line with a direction mark.
-  visible = visible_part(line)
-  if is_answer_or_mark(line) and not is_answer_or_mark(visible) { return :disguised }
-  if is_mark(visible) and not is_mark(line) { return :disguised_mark }
-  if is_lookalike_mark(line) { return :lookalike_mark }
-
-  none
-}
-
-// Besides CR and LF, these are the characters at which an editor may start a new line.
-fn is_other_break(character: Char) -> Bool {
-  character is '\u{b}' | '\u{c}' | '\u{1c}'..='\u{1e}' | '\u{85}' | '\u{2028}' | '\u{2029}'
-}
-
-// A keyboard for Japanese or Arabic types its own question mark, where the teacher meant a prompt.
-fn starts_with_other_mark(line: Str) -> Bool {
-  visible_part(line).chars.first() is some(first) and other_question_marks.chars.has(first)
-}
-
-// As an answer, such a line would make the quiz accept what the teacher meant to turn down.
-fn is_lookalike_mark(line: Str) -> Bool {
-  (_, start) = unicode.split_prefix_where(line, is_blank)
-  if start.strip_prefix("!")?.chars.first() is some(next) { return next != ' ' and is_blank(next) }
-
-  start.strip_prefix("！")?.chars.first() is some(next) and next.is_space()
-}
-
-// A spreadsheet puts quotation marks around each line that has a comma.
-fn is_quoted_prompt_or_mark(line: Str) -> Bool {
-  (_, start) = unicode.split_prefix_where(line, is_blank)
-  quoted = start.strip_prefix("\"") else return false
-  (_, cell) = unicode.split_prefix_where(quoted, is_invisible)
-  is_prompt(cell) or (cell.strip_prefix("!")?.chars.first() is some(next) and next.is_space())
-}
-
-fn visible_part(line: Str) -> Str { unicode.trim_where(line, is_blank) }

@@ -1,3 +1,4 @@
+import ./list_problem { Problem }
 import ./old_quiz { Exercise }
 import ./report
 

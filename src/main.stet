@@ -7,8 +7,9 @@ import io
 import system
 import unix { Stderr }
 import ./advice
-import ./answer_list { InvalidList, Listed }
+import ./answer_list { Listed }
 import ./full_stop { FinalStop }
+import ./list_problem { InvalidList }
 import ./old_quiz { Exercise }
 import ./report
 import ./review { Defect, Limit, Limits }
