@@ -199,10 +199,10 @@ which the mark doesn't turn down.
 | In src/ | Job |
 |-|-|
 | main, report | The command, and the report on an exercise that doesn't fit |
-| answer_list | Grouping the lines of the teacher's list into exercises |
+| answer_list, listed | Grouping the lines of the teacher's list into exercises |
 | list_lines, list_problem | What each line is, and why a list is refused |
 | full_stop | What an answer counts as when its final stop is optional |
-| marks | When a mark names a sentence |
+| marks, mark_check | When a mark names a sentence, and when it contradicts an answer |
 | characters | Which characters are invisible |
 | old_quiz, review | Calling the Python module, and comparing its expansions with the list |
 | writer, cover | Choosing a few lines that accept every answer, for a quiz or with a few sentences added |

@@ -1,8 +1,8 @@
 // Says how to make a reported exercise fit. The writer's search is a heuristic, so nothing here
 // predicts what it will do: each remedy is tried out, just as the teacher's next run would try it.
 import ./advice_review { ends_as_required, is_marked_without_stop, max_additions }
-import ./answer_list { Listed }
 import ./cover
+import ./listed { Listed }
 import ./marks
 import ./notation
 import ./old_quiz { Exercise }

@@ -1,3 +1,4 @@
+import ./answer_list
 import ./full_stop { FinalStop }
 import ./old_quiz { OldQuiz }
 

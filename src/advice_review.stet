@@ -1,9 +1,10 @@
 // Decides whether the sentences that the search proposed may be printed as advice. The search keeps
 // to the phrasebook, which has these rules too but isn't proved. So take nothing from it here, or
 // one slip could get past both.
-import ./answer_list { Listed }
+import ./answer_list
 import ./endings { ending }
 import ./full_stop { FinalStop }
+import ./listed { Listed }
 import ./marks
 
 pub const max_additions = 10

@@ -1,28 +1,13 @@
-// Reads the teacher's list. Each exercise is a prompt after a question mark, and then
-// its accepted sentences, one on each line. Among them, a mark such as `! I has a car.` names a
-// sentence that's wrong. Brackets mean nothing here.
+// Reads the teacher's list. Each exercise is a prompt after a question mark, and then its accepted
+// sentences, one on each line. Among them, a mark such as `! I has a car.` names a sentence that's
+// wrong. Brackets mean nothing here.
 import unicode
 import ./full_stop { FinalStop }
 import ./list_lines { Line, is_well_formed, texts, trimmed, trimmed_lines }
 import ./list_problem { InvalidList }
-import ./marks
+import ./listed { Listed }
+import ./mark_check { check_marks, is_consistent }
 import ./old_quiz { Exercise }
-
-// An exercise as the list has it.
-pub data Listed {
-  line_number: Int,        // of the prompt
-  exercise: Exercise,      // with just the answers that were typed
-  wrong: List<Text> = [],  // the sentences that are marked wrong, which aren't answers
-  final_stop: FinalStop = :required,
-}
-
-// The exercise with every sentence that the quiz is to accept.
-pub fn Listed.accepted(self) -> Exercise {
-  claim result.prompt == @exercise.prompt
-  claim result.answers == @final_stop.counted(@exercise.answers)
-
-  Exercise { prompt: @exercise.prompt, answers: @final_stop.accepted(@exercise.answers) }
-}
 
 pub fn parse(list: Str, final_stop: FinalStop = :required) -> List<Listed> {
   // Each answer and each mark goes to the nearest prompt above it, and to no other.
@@ -44,8 +29,13 @@ pub fn parse(list: Str, final_stop: FinalStop = :required) -> List<Listed> {
 
   lines = list_lines.read(list)
   exercises = group_lines(lines, final_stop)
-  for listed in exercises { check_marks(listed, lines) }
+  for listed in exercises { check_marks(listed, body_of(listed, lines)) }
   exercises
+}
+
+// The lines of an exercise's answers and marks, which follow its prompt with no gap.
+fn body_of(listed: Listed, lines: [Line]) -> [Line] {
+  lines[listed.line_number..][..listed.exercise.answers.size + listed.wrong.size]
 }
 
 // Whether `sentence`, pasted as a line of an exercise, is read as just that answer.
@@ -91,12 +81,6 @@ spec fn exercise_entries(listed: Listed, are_marks: Bool) -> [Entry] {
     + sentences.map(sentence => Entry.sentence(sentence.bytes))
 }
 
-// It has answers, and nothing that they count as is marked wrong.
-pub spec fn is_consistent(listed: Listed) -> Bool {
-  not listed.exercise.answers.is_empty()
-    and every answer in listed.accepted().answers { not marks.is_marked(answer, listed.wrong) }
-}
-
 fn group_lines(lines: [Line], final_stop: FinalStop) -> List<Listed> {
   claim is_grouping(result, texts(lines))
   claim result.map(listed => listed.line_number) == prompt_line_numbers(texts(lines))
@@ -138,43 +122,4 @@ fn add_sentence(edit exercises: List<Listed>, sentence: Str, is_wrong: Bool) {
   } else {
     exercises[last].exercise.answers.push(sentence)
   }
-}
-
-fn check_marks(listed: Listed, lines: [Line]) {
-  claim succeeds == is_consistent(listed)
-
-  if listed.exercise.answers.is_empty() {
-    fail InvalidList { line_number: listed.line_number, problem: :only_marks }
-  }
-
-  if listed.wrong.is_empty() { return }
-  wrong = marks.keys(listed.wrong)
-  if listed.accepted().answers.any(answer => wrong.has(marks.key(answer))) {
-    fail first_contradiction(listed, lines)
-  }
-}
-
-// Names the first line below the prompt that marks an answer above it, or the reverse.
-fn first_contradiction(listed: Listed, lines: [Line]) -> InvalidList {
-  var is_wrong = Map<Text, Bool>()
-  for index in listed.line_number..lines.size {
-    line = lines[index]
-    sentences: List<Text> = if line.kind is :mark {
-      [line.content()]
-    } else {
-      listed.final_stop.accepted([line.content()])
-    }
-
-    for sentence in sentences {
-      key = marks.key(sentence)
-      if is_wrong.get_or_insert(key, line.kind == :mark) == (line.kind == :mark) { continue }
-      is_typed = marks.keys(listed.exercise.answers).has(key)
-      return InvalidList {
-        line_number: index + 1,
-        problem: if is_typed { :listed_and_wrong } else { :optional_and_wrong },
-      }
-    }
-  }
-
-  panic("the exercise has a contradiction")
 }

@@ -7,9 +7,10 @@ import io
 import system
 import unix { Stderr }
 import ./advice
-import ./answer_list { Listed }
+import ./answer_list
 import ./full_stop { FinalStop }
 import ./list_problem { InvalidList }
+import ./listed { Listed }
 import ./old_quiz { Exercise }
 import ./report
 import ./review { Defect, Limit, Limits }

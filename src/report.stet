@@ -1,5 +1,5 @@
 // Words the report on an exercise that can't be written: the reason, and then the exercise itself.
-import ./answer_list { Listed }
+import ./listed { Listed }
 import ./review { Defect, Limits }
 import ./writer { Unfit }
 
