@@ -17,7 +17,7 @@ test "a byte-order mark, CR LF and the spaces around a line are dropped, and not
     == [Exercise { prompt: "¿Qué?", answers: ["What  now ?"] }]
 }
 
-test "lists that are joined end to end stay separate, whatever marks they begin with" {
+test "lists that are joined end to end stay separate, whatever byte-order marks they begin with" {
   seam = each("\n\u{feff}", "\r\n\u{feff}\u{feff}", "\n\u{feff} ", "\n\n \u{feff}", "\u{feff}\n")
   expect exercises_in("\u{feff}? Ja\nYes{seam}? Nein\nNo")
     == [Exercise { prompt: "Ja", answers: ["Yes"] }, Exercise { prompt: "Nein", answers: ["No"] }]
@@ -53,9 +53,9 @@ test "a prompt without its question mark doesn't become an answer" {
   expect parse("? Ja\nYes\n\nNein\nNo") fails InvalidList { line_number: 4, problem: :no_prompt }
 }
 
-test "a prompt or a blank line behind an invisible mark doesn't become an answer" {
-  mark = each("\u{200f}", "\u{200e} ", "\u{61c}", "\u{202b}", "\u{200b}\u{2060}")
-  expect parse("? Ja\nYes\n{mark}{each("? Nein", "\nNein")}\nNo") fails InvalidList {
+test "a prompt or a blank line behind an invisible character doesn't become an answer" {
+  hidden = each("\u{200f}", "\u{200e} ", "\u{61c}", "\u{202b}", "\u{200b}\u{2060}")
+  expect parse("? Ja\nYes\n{hidden}{each("? Nein", "\nNein")}\nNo") fails InvalidList {
     line_number: 3,
     problem: :disguised,
   }
@@ -86,7 +86,7 @@ test "a sentence may open with a Spanish question mark, and end with any" {
   expect exercises_in("? Was?\n{answer}") == [Exercise { prompt: "Was?", answers: [answer] }]
 }
 
-test "a sentence keeps its invisible marks" {
+test "a sentence keeps its invisible characters" {
   answer = "\u{200f}מה?\u{200f}"
   expect exercises_in("? Was?\n{answer}") == [Exercise { prompt: "Was?", answers: [answer] }]
 }
@@ -96,12 +96,12 @@ test "any text is read or refused" (lines: List<Text>) {
   expect exercises.all(exercise => not exercise.prompt.is_empty() and exercise.answers.size > 0)
 }
 
-table Padding | text: Str {
-  bare        | ""
-  spaces      | " \t"
-  wide_spaces | "\u{a0}\u{3000}"
-  mark        | "\u{feff}"
-  mixed       | "\u{feff} \u{feff}"
+table Padding     | text: Str {
+  bare            | ""
+  spaces          | " \t"
+  wide_spaces     | "\u{a0}\u{3000}"
+  byte_order_mark | "\u{feff}"
+  mixed           | "\u{feff} \u{feff}"
 }
 
 table Phrase | text: Str {
@@ -115,9 +115,9 @@ data TypedLine { before: Padding, phrase: Phrase, after: Padding, has_return: Bo
 type TypedAnswers = List<TypedLine> where not it.is_empty()
 data TypedExercise { blanks: List<Padding>, prompt: TypedLine, answers: TypedAnswers }
 
-fn TypedLine.typed(self, marker: Str = "") -> Text {
+fn TypedLine.typed(self, sign: Str = "") -> Text {
   ending = if @has_return { "\r\n" } else { "\n" }
-  "{@before.text}{marker}{@phrase.text}{@after.text}{ending}"
+  "{@before.text}{sign}{@phrase.text}{@after.text}{ending}"
 }
 
 test "a list reads the same however it's laid out" (exercises: List<TypedExercise>) {

@@ -479,7 +479,7 @@ table Ending  | text: Str | may_be_left_off: Bool {
 type Words = List<Word> where 1 <= it.size <= 3
 data Answer { words: Words, ending: Ending }
 type Answers = List<Answer> where 1 <= it.size <= 6
-data Drawn { prompt: Word, answers: Answers, has_mark: Bool }
+data Drawn { prompt: Word, answers: Answers, has_byte_order_mark: Bool }
 type Course = List<Drawn> where it.size <= 4
 type FewLines = Int where 1 <= it <= 3
 type FewCharacters = Int where 8 <= it <= 30
@@ -512,8 +512,9 @@ test "each exercise comes out in order, exact and within the limits, or is given
   is_stop_optional: Bool,
 ) with scenarios {
   with_tool(() => {
-    list =
-      course.map(drawn => (if drawn.has_mark { "\u{feff}" } else { "" }) + typed(drawn.exercise()))
+    list = course.map(
+      drawn => (if drawn.has_byte_order_mark { "\u{feff}" } else { "" }) + typed(drawn.exercise())
+    )
     option = if is_stop_optional { "--optional-stop" } else { "" }
     run = run_command(
       "--max-lines {max_lines} --max-width {max_width} {option}",

@@ -25,16 +25,16 @@ def check_refused(listed, line_number):
 
 
 # "No" mustn't become an answer to "Ja" when its prompt has another question mark.
-for mark in filter(is_question_mark, ALL):
-    if mark != "?":
-        expect_refused(f"? Ja\nYes\n{mark} Nein\nNo\n", line_number=3)
+for sign in filter(is_question_mark, ALL):
+    if sign != "?":
+        expect_refused(f"? Ja\nYes\n{sign} Nein\nNo\n", line_number=3)
 
-# Nor behind an invisible mark. Spaces and byte-order marks are trimmed, so they hide nothing.
-for mark in filter(is_invisible, ALL):
-    if mark not in SPACES + "\n\r\ufeff":
-        expect_refused(f"? Ja\nYes\n{mark}? Nein\nNo\n", line_number=3)
-        expect_refused(f"? Ja\nYes\n{mark}\nNein\nNo\n", line_number=3)
-        expect_refused(f"? Ja\nYes\n{mark}! No\n", line_number=3)
+# Nor behind an invisible character. Spaces and byte-order marks are trimmed, so they hide nothing.
+for hidden in filter(is_invisible, ALL):
+    if hidden not in SPACES + "\n\r\ufeff":
+        expect_refused(f"? Ja\nYes\n{hidden}? Nein\nNo\n", line_number=3)
+        expect_refused(f"? Ja\nYes\n{hidden}\nNein\nNo\n", line_number=3)
+        expect_refused(f"? Ja\nYes\n{hidden}! No\n", line_number=3)
 
 # Nor may it become an answer when its mark has another space, or the wide exclamation mark.
 for gap in [*filter(is_invisible, ALL), *SPACES]:
@@ -53,10 +53,10 @@ for space in SPACES:
     expect_refused(f'? Ja\nYes\n"!{space}No, never"\n', line_number=3)
 
 # Lines that an editor may show apart mustn't become one sentence, or one prompt.
-for mark in filter(is_line_break, ALL):
-    if mark != "\n":
-        expect_refused(f"? Ja\nYes{mark}? Nein\nNo\n", line_number=2)
-        expect_refused(f"? Ja{mark}Yes\nYeah\n", line_number=1)
+for line_break in filter(is_line_break, ALL):
+    if line_break != "\n":
+        expect_refused(f"? Ja\nYes{line_break}? Nein\nNo\n", line_number=2)
+        expect_refused(f"? Ja{line_break}Yes\nYeah\n", line_number=1)
 
 # A mark sees past each direction mark, and past no other invisible character.
 for hidden in filter(is_direction_mark, ALL):
