@@ -146,30 +146,32 @@ fn advice_blocks(exercises: [Listed], limits: Limits) -> List<Text> {
 
 fn print_quiz(exercises: [Listed], limits: Limits) -> u8 {
   Outcome { texts, is_report_lost } = write_or_report(exercises, limits)
-  io.write_stdout(texts.join("\n")) catch e {
-    return finish(output_lost, "the output is incomplete: {e}")
+  if is_report_lost {
+    return print_and_finish(texts, output_lost, "the report is incomplete")
   }
 
-  if is_report_lost { return finish(output_lost, "the report is incomplete") }
-
-  summary =
-    "wrote {texts.size.with_commas()} of {exercises.size.with_noun("exercise", "exercises")}, "
-      + "each matched with the list by the old reader"
-  if texts.size == exercises.size { return finish(all_fit, summary) }
-  finish(some_unfit, "{summary}; use --advise to see how to make the rest fit")
+  summary = "wrote {out_of(texts.size, exercises)}, each matched with the list by the old reader"
+  if texts.size == exercises.size { return print_and_finish(texts, all_fit, summary) }
+  print_and_finish(texts, some_unfit, "{summary}; use --advise to see how to make the rest fit")
 }
 
 fn print_advice(exercises: [Listed], limits: Limits) -> u8 {
   blocks = advice_blocks(exercises, limits)
+  exit_code = if blocks.is_empty() { all_fit } else { some_unfit }
+  print_and_finish(blocks, exit_code, "{out_of(exercises.size - blocks.size, exercises)} fit")
+}
+
+fn out_of(count: Int, exercises: [Listed]) -> Text {
+  "{count.with_commas()} of {exercises.size.with_noun("exercise", "exercises")}"
+}
+
+// If the blocks can't be printed, that's said in place of `exit_code` and `message`.
+fn print_and_finish(blocks: [Text], exit_code: u8, message: Str) -> u8 {
   io.write_stdout(blocks.join("\n")) catch e {
     return finish(output_lost, "the output is incomplete: {e}")
   }
 
-  fitting = exercises.size - blocks.size
-  finish(
-    if blocks.is_empty() { all_fit } else { some_unfit },
-    "{fitting.with_commas()} of {exercises.size.with_noun("exercise", "exercises")} fit",
-  )
+  finish(exit_code, message)
 }
 
 fn finish(exit_code: u8, message: Str) -> u8 {
