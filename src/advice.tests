@@ -1,6 +1,7 @@
 import ./answer_list
 import ./full_stop { FinalStop }
 import ./old_quiz { OldQuiz }
+import ./samples { Ending, expansions }
 
 fn exercise_of(lines: Str, final_stop: FinalStop = :required) -> Listed {
   answer_list.parse("? p\n{lines}", final_stop)[0]
@@ -37,7 +38,7 @@ test "a remedy that the old reader doesn't confirm isn't given" with OldQuiz = B
 
 // All that `line` accepts, but for the sentences at these positions.
 fn exercise_without(line: Str, dropped: [Int]) -> Listed {
-  var answers = copy OldQuiz.read("? p\n{line}")[0].answers
+  var answers = expansions([line])
   for position in reverse dropped { answers.remove(position) }
   exercise_of(answers.join("\n"))
 }
@@ -215,20 +216,9 @@ test "each printed remedy works, whatever the sentences are made of" (
   expect extended.wrong == listed.wrong and is_written(extended.accepted(), limits)
 }
 
-table Ending  | text: Str {
-  bare        | ""
-  stop        | "."
-  spaced_stop | " ."
-  wide_stop   | "。"
-  bang        | "!"
-  surprise    | "?!"
-  ellipsis    | "..."
-  quote       | "\"."
-}
-
 fn signs_after_last_letter(sentence: Str) -> Text {
   last = sentence.bytes.find_last_where(byte => byte.is_letter()) else panic("it has a word")
-  sentence[last + 1..].replace(" ", "")
+  sentence[last + 1..].replace(" ", "").replace("\u{a0}", "")
 }
 
 type Slack = Int where 0 <= it <= 8

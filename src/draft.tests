@@ -1,4 +1,4 @@
-import ./old_quiz { OldQuiz }
+import ./samples { expansions }
 import ./variation { variations }
 import ./word_breaks { Sentence }
 
@@ -74,6 +74,6 @@ test "a draft knows its width and its sentences, and they're all listed" (
   draft.tidy_spaces()
   line = draft.written(listed)
   expect draft.width == line.char_count()
-  expect OldQuiz.read("? p\n{line}\n")[0].answers.sorted() == accepted.sorted()
+  expect expansions([line]).sorted() == accepted.sorted()
   expect listed.has_all(Set.of(accepted))
 }

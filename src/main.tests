@@ -1,6 +1,7 @@
 // These tests run the real main, and the real Python, on a simulated machine.
 import server/scenarios { CommandResult, run_command, start_command, write_file }
 import ./old_quiz { OldQuiz }
+import ./samples { Ending }
 import ./second_reader
 
 const greetings = "? Hallo\nHello\nHi\n\n? Ja\nYes [sic]\n"
@@ -467,15 +468,6 @@ table Word | text: Str {
   japanese | "犬だ"
 }
 
-table Ending  | text: Str | may_be_left_off: Bool {
-  bare        | ""        | false
-  stop        | "."       | true
-  spaced_stop | "\u{a0}." | true
-  wide_stop   | "。"      | true
-  question    | "?"       | false
-  ellipsis    | "..."     | false
-}
-
 type Words = List<Word> where 1 <= it.size <= 3
 data Answer { words: Words, ending: Ending }
 type Answers = List<Answer> where 1 <= it.size <= 6
@@ -496,7 +488,9 @@ fn Drawn.exercise(self) -> Exercise {
 fn Drawn.accepted(self, is_stop_optional: Bool) -> Exercise {
   var exercise = @exercise()
   for answer in @answers {
-    if is_stop_optional and answer.ending.may_be_left_off { exercise.answers.push(answer.phrase()) }
+    if is_stop_optional and answer.ending.without_stop is some(rest) {
+      exercise.answers.push(answer.phrase() + rest)
+    }
   }
 
   exercise

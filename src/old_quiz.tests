@@ -1,10 +1,6 @@
 // These tests run the real Python module.
+import ./samples { expansions }
 import ./second_reader
-
-fn expansions(lines: Str) -> List<Text> {
-  [exercise] = OldQuiz.read("? prompt\n{lines}\n") else panic("the quiz has one prompt")
-  exercise.answers
-}
 
 fn refusal(quiz: Str) -> Text {
   _ = OldQuiz.read(quiz) catch e { return e.message }
@@ -12,18 +8,18 @@ fn refusal(quiz: Str) -> Text {
 }
 
 test "the reader takes one choice from each pair of brackets" {
-  expect expansions("[I|We] see [it|her].")
+  expect expansions(["[I|We] see [it|her]."])
     == ["I see it.", "I see her.", "We see it.", "We see her."]
-  expect expansions("a [big |]dog") == ["a big dog", "a dog"]
-  expect expansions("[very |][very |]good\ngood") == ["very very good", "very good", "good"]
+  expect expansions(["a [big |]dog"]) == ["a big dog", "a dog"]
+  expect expansions(["[very |][very |]good\ngood"]) == ["very very good", "very good", "good"]
 }
 
 test "a backslash makes a character ordinary" {
-  expect expansions(`\?a \[b\] [\||\\]`) == [`?a [b] |`, `?a [b] \`]
+  expect expansions([`\?a \[b\] [\||\\]`]) == [`?a [b] |`, `?a [b] \`]
 }
 
 test "lines end at LF or CR LF, and nowhere else" {
-  expect expansions("a\r\nb\u{2028}c\u{c}d") == ["a", "b\u{2028}c\u{c}d"]
+  expect expansions(["a\r\nb\u{2028}c\u{c}d"]) == ["a", "b\u{2028}c\u{c}d"]
 }
 
 test "the reader refuses what isn't a quiz" {

@@ -1,11 +1,10 @@
 // These tests write exercises and read them back with the real Python module.
 import random
 import ./old_quiz { OldQuiz }
+import ./samples { expansions }
 import ./words { Symbol }
 
 const usual = Limits { max_lines: 4, max_width: 80 }
-
-fn expansions(lines: [Text]) -> List<Text> { OldQuiz.read("? p\n" + lines.join("\n"))[0].answers }
 
 // The answer lines for `answers`, which have to read back as the old writer's do.
 fn folded(answers: [Text], limits: Limits = usual) -> List<Text> {
