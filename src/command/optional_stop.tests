@@ -57,6 +57,10 @@ test "with --optional-stop, a list that marks an answer's other form is refused"
   with_tool(() => {
     expect run_command("--optional-stop {each("", "--advise")}", input: "? Ja.\nYes.\n! Yes\n")
       == refusal("line 3: this sentence is both accepted without its full stop and marked wrong")
+    expect run_command(
+      "--optional-stop",
+      input: "? Ich verstehe.\n! I see\nI understand.\nI see.\n",
+    ) == refusal("line 4: this sentence is both accepted without its full stop and marked wrong")
   })
 }
 
@@ -132,6 +136,25 @@ test "with --optional-stop, advice makes up no ending" with scenarios {
       fits with --max-lines 2
       fits with --max-width 24
       found nothing to add
+
+      """
+  })
+}
+
+test "with --optional-stop, advice gives a stop to answers that lack one" with scenarios {
+  with_tool(() => {
+    list = "? I am tired.\nEstoy cansado\nEstoy cansada\nYo estoy cansado\n"
+      + "Tengo mucho sueño ahora mismo.\n"
+    run = run_command("--optional-stop --advise --max-lines 2 --max-width 40", input: list)
+    expect run.exit_code == 1 and run.stdout == """
+      line 1: I am tired.
+      fits with --max-lines 3
+      fits with --max-width 46
+      fits if you add:
+      Estoy cansada.
+      Estoy cansado.
+      Yo estoy cansada.
+      Yo estoy cansado.
 
       """
   })

@@ -1,6 +1,8 @@
 // What goes into a quiz.
-import server/scenarios { CommandResult, run_command }
-import ./helpers { cars, greetings, refusal, summary, with_tool }
+import server/scenarios { CommandResult, run_command, write_file }
+import ./helpers { cars, greetings, quiz_for, refusal, summary, with_tool }
+
+const example: Str = embed "../../example.txt"
 
 test "a list in a file or on standard input becomes a quiz" with scenarios {
   with_tool(() => {
@@ -34,10 +36,13 @@ test "brackets keep a word whole, and still stand beside the signs between words
       ("I don'\u{200f}t stay.\nI won'\u{200f}t stay.", "I [don'\u{200f}t|won'\u{200f}t] stay."),
       ("He said \"yes\" to me.\nHe said \"no\" to me.", "He said \"[yes|no]\" to me."),
       ("Er sagt: ja, gern.\nEr meint: ja, gern.", "Er [sagt|meint]: ja, gern."),
+      ("私は学生です。\n僕は学生です。", "[私|僕]は学生です。"),
+      ("We meet at 10:30 today.\nWe meet at 22:30 today.", "We meet at [10|22]:30 today."),
+      ("Mon grand-père est ici.\nMon beau-père est ici.", "Mon [grand-père|beau-père] est ici."),
       ("\"Nein, danke.\"", "\"Nein, danke.\""),
     )
 
-    expect run_command("", input: "? p\n{answers}\n").stdout == "? p\n{line}\n"
+    expect quiz_for("? p\n{answers}\n") == "? p\n{line}\n"
   })
 }
 
@@ -77,5 +82,30 @@ test "the closing line writes both of its numbers with a comma" with scenarios {
     expect run_command("", input: list).stderr == summary("1,000 of 1,000 exercises")
     expect run_command("--advise", input: list)
       == CommandResult { stderr: "fold-answers: 1,000 of 1,000 exercises fit\n" }
+  })
+}
+
+test "the example in README.md gives the quiz that's shown there" with scenarios {
+  with_tool(() => {
+    write_file("example.txt", example)
+    expect run_command("example.txt") == CommandResult {
+      stdout: """
+        ? Ich sehe den Hund.
+        I [can |]see the [dog|hound].
+
+        ? I am buying a car.
+        Ich kaufe [mir |][ein Auto|einen Wagen].
+
+        """,
+      stderr: summary("2 of 2 exercises"),
+    }
+  })
+}
+
+test "an untidy list gives a tidy quiz" with scenarios {
+  with_tool(() => {
+    list = "\u{feff}?Ja.\r\n  Yes. \r\nYes.\r\n\u{feff}? Ja.\r\nYeah.\r\n\r\n"
+      + "? A question mark\r\n\" ? \"\r\n"
+    expect quiz_for(list) == "? Ja.\nYes.\n\n? Ja.\nYeah.\n\n? A question mark\n\" ? \"\n"
   })
 }

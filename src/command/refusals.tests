@@ -41,3 +41,10 @@ test "a mark refuses an answer whose accent is encoded another way" with scenari
       == refusal("line 3: this sentence is both listed as an answer and marked wrong")
   })
 }
+
+test "a prompt that lacks its question mark is refused below a blank line" with scenarios {
+  with_tool(() => {
+    expect run_command("", input: "? Ja.\nYes.\n\nNein.\nNo.\n")
+      == refusal("line 4: this sentence isn't below a prompt; start each exercise with a ? line")
+  })
+}

@@ -61,3 +61,20 @@ test "a report has the marks below the answers, in their order" with scenarios {
       }
   })
 }
+
+test "an exercise that only fits if two brackets meet inside a word is reported" with scenarios {
+  with_tool(() => {
+    list = "? Ich gehe trotzdem.\nI will go any, way.\nI will go any,way.\nI will go any way.\n"
+      + "I will go anyway.\n"
+    run = run_command("--max-lines 1 --max-width 25", input: list)
+    expect (run.exit_code, run.stdout) == (1, "") and run.stderr.contains("found no way to fit")
+  })
+}
+
+test "only the answers in a quiz are escaped, and not its prompts or a report" with scenarios {
+  with_tool(() => {
+    run = run_command("--max-width 11", input: "? Ja [so]\nYes [sic]\n\n? Nein\nNo [sic] |\n")
+    expect (run.exit_code, run.stdout) == (1, "? Ja [so]\nYes \\[sic\\]\n")
+    expect run.stderr.contains("more than 11 characters: No [sic] |\n? Nein\nNo [sic] |\n")
+  })
+}
