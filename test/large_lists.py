@@ -1,31 +1,16 @@
-#!/usr/bin/env python3
+#!/usr/bin/env -S python3 -B
 """Runs the built program on large lists, and reads each whole quiz with the old reader."""
 
-import os
 import random
-import subprocess
-import sys
-from pathlib import Path
 
-sys.dont_write_bytecode = True
-sys.path.insert(0, str(Path(__file__).resolve().parent.parent / "legacy"))
-import quiz_format
-from quiz_format import Exercise
+from harness import WORDS, quiz_format, run, typed
 
-WORDS = "I we you see saw can the a dog cat big old red house go went to my very now été".split()
 rng = random.Random(1)
 
 
-def run(exercises, *options):
-    # No sentence here needs escaping, so the old writer's output is also a teacher's list.
-    listed = quiz_format.write(exercises)
-    command = [os.environ["PROGRAM"], *options]
-    return subprocess.run(command, input=listed, encoding="utf-8", capture_output=True, timeout=300)
-
-
 def expect_written(exercises):
-    result = run(exercises)
-    assert result.returncode == 0, result.stderr[:1000]
+    result = run("\n".join(typed(each.answers, each.prompt) for each in exercises))
+    assert result.code == 0, result.stderr[:1000]
     found = quiz_format.read(result.stdout)
     assert [(each.prompt, set(each.answers)) for each in found] == [
         (each.prompt, set(each.answers)) for each in exercises
@@ -51,7 +36,7 @@ def hidden_exercise(prompt):
             line = "".join(f"[{group}]" for group in groups) + "."
         answers += quiz_format.expand(line)
     rng.shuffle(answers)
-    return Exercise(prompt, answers)
+    return quiz_format.Exercise(prompt, answers)
 
 
 # A whole course, in which every exercise is known to fit.
@@ -61,22 +46,23 @@ assert expect_written(course[:10]) == expect_written(course[:10]), "the quiz cha
 
 # One line that stands for 65,536 sentences.
 line = " ".join(["[a|b|c|d]"] * 8)
-assert expect_written([Exercise("many", quiz_format.expand(line))]) == f"? many\n{line}\n"
+many = quiz_format.Exercise("many", quiz_format.expand(line))
+assert expect_written([many]) == f"? many\n{line}\n"
 
 # The search gives up on a huge list that can't fit, and every answer comes back.
-unrelated = Exercise("unrelated", [" ".join(rng.choices(WORDS, k=8)) for _ in range(100_000)])
-result = run([unrelated])
-assert (result.returncode, result.stdout) == (1, "")
-assert quiz_format.write([unrelated]) in result.stderr
+unrelated = [" ".join(rng.choices(WORDS, k=8)) for _ in range(100_000)]
+result = run(typed(unrelated))
+assert (result.code, result.stdout) == (1, "")
+assert typed(unrelated) in result.stderr
 
 # Marks don't slow a list down, and the last of 200,000 lines is the one that's named.
-marks = [f"! {answer}." for answer in unrelated.answers[1:]] + [f"! {unrelated.answers[0]}"]
-result = run([Exercise("marked", unrelated.answers + marks)])
-assert result.returncode == 2 and "line 200001: " in result.stderr, result.stderr[:1000]
+marks = [f"! {answer}." for answer in unrelated[1:]] + [f"! {unrelated[0]}"]
+result = run(typed(unrelated + marks))
+assert result.code == 2 and "line 200001: " in result.stderr, result.stderr[:1000]
 
 # Advice on a hundred answers finds the eight that were forgotten, and is the same each time.
 line = "[I|We|You] [can|could] [see|hear|notice] [the|a] [dog|cat|fox] in the garden."
 answers = rng.sample(quiz_format.expand(line), 108)
-first, second = (run([Exercise("p", answers[8:])], "--advise", "--max-lines", "1") for _ in range(2))
+first, second = (run(typed(answers[8:]), "--advise", "--max-lines", "1") for _ in range(2))
 assert first.stdout.endswith("fits if you add:\n" + "\n".join(sorted(answers[:8])) + "\n"), first
 assert first.stdout == second.stdout, "the advice changed between runs"

@@ -1,13 +1,11 @@
-#!/usr/bin/env python3
+#!/usr/bin/env -S python3 -B
 """Gives the built program lists that a teacher would see one way, and a plain reader another."""
 
 import os
-import subprocess
-import sys
 from concurrent.futures import ThreadPoolExecutor
 
-sys.dont_write_bytecode = True
 from characters import ALL, SPACES, is_direction_mark, is_invisible, is_line_break, is_question_mark
+from harness import run
 
 pool = ThreadPoolExecutor(os.cpu_count())
 checks = []
@@ -18,10 +16,9 @@ def expect_refused(listed, line_number):
 
 
 def check_refused(listed, line_number):
-    command = [os.environ["PROGRAM"]]
-    result = subprocess.run(command, input=listed.encode(), capture_output=True, timeout=300)
-    assert (result.returncode, result.stdout) == (2, b""), ascii((listed, result.stdout.decode()))
-    assert result.stderr.startswith(b"fold-answers: line %d: " % line_number), result.stderr
+    result = run(listed)
+    assert (result.code, result.stdout) == (2, ""), ascii((listed, result.stdout))
+    assert result.stderr.startswith(f"fold-answers: line {line_number}: "), result.stderr
 
 
 # "No" mustn't become an answer to "Ja" when its prompt has another question mark.
@@ -63,8 +60,8 @@ for hidden in filter(is_direction_mark, ALL):
     expect_refused(f"? Ja\nYes\n! Y{hidden}es\n", line_number=3)
 others = [c for c in filter(is_invisible, ALL) if not is_direction_mark(c) and not is_line_break(c)]
 listed = "? Ja\nYes\n" + "".join(f"! Y{hidden}es\n" for hidden in others if hidden != "\ufeff")
-result = subprocess.run([os.environ["PROGRAM"]], input=listed.encode(), capture_output=True)
-assert (result.returncode, result.stdout) == (0, b"? Ja\nYes\n"), result.stderr
+result = run(listed)
+assert (result.code, result.stdout) == (0, "? Ja\nYes\n"), result.stderr
 
 for check in checks:
     check.result()

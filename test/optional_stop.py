@@ -1,27 +1,13 @@
-#!/usr/bin/env python3
+#!/usr/bin/env -S python3 -B
 """Runs the built program with --optional-stop, on every kind of ending and on large lists."""
 
-import os
-import subprocess
-import sys
-from pathlib import Path
-
-sys.dont_write_bytecode = True
-HERE = Path(__file__).resolve().parent
-sys.path.insert(0, str(HERE.parent / "legacy"))
-import quiz_format
+import dropped_answers
 from characters import ALL, SPACES, is_line_break
-
-
-def run(exercises, *options):
-    listed = "".join(f"{line}\n" for answers in exercises for line in ["? p", *answers])
-    command = [os.environ["PROGRAM"], "--optional-stop", *options]
-    result = subprocess.run(command, input=listed.encode(), capture_output=True, timeout=300)
-    return result.returncode, result.stdout.decode(), result.stderr.decode()
+from harness import quiz_format, run, typed
 
 
 def accepted(exercises):
-    code, quiz, errors = run(exercises)
+    code, quiz, errors = run("".join(map(typed, exercises)), "--optional-stop")
     assert code == 0, ascii(errors[:1000])
     return [set(exercise.answers) for exercise in quiz_format.read(quiz)]
 
@@ -39,15 +25,15 @@ for c, found in zip(signs, accepted([f"a{c}."] for c in signs), strict=True):
 
 # One line that stands for 32,768 sentences, of which half were typed.
 line = " ".join(["[a|b|c|d]"] * 7)
-assert run([quiz_format.expand(f"{line}.")])[:2] == (0, f"? p\n{line}[.|]\n")
+code, quiz, errors = run(typed(quiz_format.expand(f"{line}.")), "--optional-stop")
+assert (code, quiz) == (0, f"? p\n{line}[.|]\n")
 
 # The last of 200,000 lines is the one that's named.
 answers = [f"answer {number}." for number in range(100_000)]
 marks = [f"! wrong {number}" for number in range(99_999)] + ["! answer 0"]
-code, quiz, errors = run([answers + marks])
+code, quiz, errors = run(typed(answers + marks), "--optional-stop")
 assert (code, quiz) == (2, "") and "line 200001: " in errors, errors[:1000]
 
 # Each remedy is followed on a few drawn exercises.
-command = [sys.executable, HERE / "dropped_answers.py", "4", "--optional-stop"]
-outcomes = subprocess.run(command, stdout=subprocess.PIPE, text=True, check=True).stdout
-assert outcomes == "{'found': 4}\n", outcomes
+outcomes = dropped_answers.count_outcomes(4, is_stop_optional=True)
+assert outcomes == {"found": 4}, outcomes
