@@ -27,8 +27,9 @@ These are the ones that neither SPEC.md nor README.md gives.
 - A blank line ends an exercise. An answer or a mark outside any exercise is refused, and so are an
   empty prompt and an exercise with no answers, even if it has marks.
 - A line that would be a prompt, a mark or blank but for an invisible character at its start, such as
-  a direction mark or a control character, is refused. Nor does such a character save a line that only
-  looks like a prompt or a mark. In any line that isn't refused, it's part of the text.
+  a direction mark or a control character, is refused, unless it's a mark whose sentence is invisible
+  too. A line that only looks like a prompt or a mark is refused with or without such a start. In any
+  line that isn't refused, an invisible character is part of the text.
 - `" ? No, thanks."`, with a space after its quotation mark, is an answer. So is a line that starts with
   `"!` and has a direction mark before its space, and so is a `!` with nothing after it.
 - A repeated answer counts once. Two exercises with the same prompt stay separate.
